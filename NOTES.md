@@ -1,0 +1,16 @@
+# Notes
+
+## Open questions
+- SPEC.md doesn't say what happens when a door closes on a character. Someone inside a blocking tile
+  could be seen from places that she can't see, so the library refuses to close it, and the engine
+  has to move or remove her first. Should it push her aside instead?
+
+## Rules that must always hold
+1. **No unfair ambush.** If a goblin can see her, she can see it.
+2. **No stale view.** After any step or door, every view is what a fresh calculation would give.
+3. **No gaps in the walls.** In an empty room, she sees every wall of it that's within range.
+4. **No seeing through walls.** She sees a tile exactly when it's within range and a straight line
+   reaches it.
+5. **The engine's picture never drifts.** Each report holds just the tiles that entered or left each
+   view.
+6. **A refused call changes nothing,** and no argument can crash the game.

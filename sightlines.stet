@@ -1,0 +1,3 @@
+// Works out what each character in a dungeon can see.
+
+pub module
