@@ -1,0 +1,91 @@
+import ./pictures { Picture }
+
+fn view_of(map: Str, range: Range = 99) -> Text {
+  picture = Picture(map)
+  picture.showing(cast(picture.grid(), picture.find('@'), range))
+}
+
+test "a pillar casts a widening shadow" {
+  map = """
+    .........
+    .........
+    @.#......
+    .........
+    .........
+    """
+
+  expect view_of(map) == """
+    .........
+    .....????
+    @.#??????
+    .....????
+    .........
+    """
+}
+
+test "the range is a circle, and includes its edge" {
+  map = """
+    @......
+    .......
+    .......
+    .......
+    .......
+    .......
+    """
+
+  expect view_of(map, 5) == """
+    @.....?
+    .....??
+    .....??
+    .....??
+    ....???
+    .??????
+    """
+}
+
+test "with a range of 0 she sees only her own tile" { expect view_of("#@.", 0) == "?@?" }
+
+test "sight passes through a diagonal crack" {
+  map = """
+    @#..
+    #...
+    ....
+    ....
+    """
+
+  expect view_of(map) == """
+    @#??
+    #..?
+    ?...
+    ??..
+    """
+}
+
+// The line from @ to g passes exactly between two tiles in the second and fourth columns.
+test "a line may graze walls on one side, but not on both" {
+  expect view_of("@#...\n...#.\n....g").ends_with("g")
+  expect view_of("@....\n.#...\n...#g").ends_with("g")
+  expect view_of("@#...\n.....\n...#g").ends_with("?")
+}
+
+// **No unfair ambush.**
+test "sight between open tiles is mutual" (seed: u32, range: u8) {
+  picture = Picture.random(seed)
+  grid = picture.grid()
+  floor = picture.tiles().filter(tile => grid.is_open(tile))
+  views = floor.map(eye => Set.of(cast(grid, eye, range % 16)))
+  for a in 0..floor.size {
+    for b in 0..a { expect views[a].has(floor[b]) == views[b].has(floor[a]) }
+  }
+}
+
+// **No gaps in the walls.**
+test "all of an empty room is seen from anywhere in it" {
+  (width, height) = (each(3, 4, 9, 16), each(3, 4, 7))
+  wall = "#".repeat(width)
+  picture = Picture(wall + "\n#{".".repeat(width - 2)}#".repeat(height - 2) + "\n" + wall)
+  grid = picture.grid()
+  for eye in picture.tiles().filter(tile => grid.is_open(tile)) {
+    expect Set.of(cast(grid, eye, 99)) == Set.of(picture.tiles())
+  }
+}
