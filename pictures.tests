@@ -11,7 +11,7 @@ pub fn Picture.new(text: Str) -> Picture {
   Picture { width: rows[0].size, height: rows.size, marks: copy rows.join("").bytes }
 }
 
-// Any number of tiles, in any state, from a test's generated seed.
+// A map of up to 12 by 12 tiles, with scattered walls.
 pub fn Picture.random(seed: u32) -> Picture {
   var rng = random.new(seed)
   (width, height, density) = (1 + rng.below(12), 1 + rng.below(12), rng.below(50))

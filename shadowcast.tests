@@ -1,4 +1,5 @@
 import ./pictures { Picture }
+import ./plain
 
 fn view_of(map: Str, range: Range = 99) -> Text {
   picture = Picture(map)
@@ -87,5 +88,23 @@ test "all of an empty room is seen from anywhere in it" {
   grid = picture.grid()
   for eye in picture.tiles().filter(tile => grid.is_open(tile)) {
     expect Set.of(cast(grid, eye, 99)) == Set.of(picture.tiles())
+  }
+}
+
+// **No seeing through walls.**
+test "a cast shows what tracing rays does" (seed: u32, range: u8) {
+  picture = Picture.random(seed)
+  grid = picture.grid()
+  eye = picture.tiles()[Int(seed) % picture.marks.size]
+  expect picture.showing(cast(grid, eye, range % 16))
+    == picture.showing(plain.view(picture, eye, range % 16))
+}
+
+test "a cast shows what tracing rays does, on every map of 4 by 3 tiles" {
+  for walls in 0..1 << 11 {
+    marks = List.filled_by(12, at => if ((walls << 1 >> at) & 1) == 1 { u8('#') } else { '.' })
+    picture = Picture { width: 4, height: 3, marks }
+    eye = Tile { x: 0, y: 0 }
+    expect Set.of(cast(picture.grid(), eye, 9)) == Set.of(plain.view(picture, eye, 9))
   }
 }
