@@ -52,20 +52,27 @@ fn Beam.lights_center(self, depth: Int, column: Int) -> Bool {
   depth * @start.columns <= column * @start.rows and column * @end.rows <= depth * @end.columns
 }
 
-// Returns the tiles that can be seen from `eye`. One on a diagonal may be listed twice.
-pub fn cast(grid: Grid, eye: Tile, range: Range) -> List<Tile> {
-  require grid.contains(eye)
-
-  var seen: List<Tile> = [eye]
-  for quadrant in Quadrant.all { cast_quadrant(grid, eye, range, quadrant, edit seen) }
-  seen
+// The tiles within range that light falls on. One on a diagonal may be listed twice.
+pub data Light {
+  seen: List<Tile>,
+  // Open tiles that are lit, but not at their centers. They're out of sight, and yet a door that
+  // closes on one would be seen, and would cast a shadow.
+  grazed: List<Tile>,
 }
 
-fn cast_quadrant(grid: Grid, eye: Tile, range: Range, quadrant: Quadrant, edit seen: List<Tile>) {
+pub fn cast(grid: Grid, eye: Tile, range: Range) -> Light {
+  require grid.contains(eye)
+
+  var light = Light { seen: [eye], grazed: [] }
+  for quadrant in Quadrant.all { cast_quadrant(grid, eye, range, quadrant, edit light) }
+  light
+}
+
+fn cast_quadrant(grid: Grid, eye: Tile, range: Range, quadrant: Quadrant, edit light: Light) {
   var beams: List<Beam> = [whole_quadrant], next = List<Beam>(), depth = 1
   while depth <= range and not beams.is_empty() {
     for beam in beams {
-      light_row(grid, eye, range, quadrant, depth, beam, edit seen)
+      light_row(grid, eye, range, quadrant, depth, beam, edit light)
       pass_row(grid, eye, quadrant, depth, beam, edit next)
     }
 
@@ -84,12 +91,16 @@ fn light_row(
   quadrant: Quadrant,
   depth: Int,
   beam: Beam,
-  edit seen: List<Tile>,
+  edit light: Light,
 ) {
   for column in beam.first_column(depth)..beam.last_column(depth) + 1 {
     tile = quadrant.tile(eye, depth, column)
     if not grid.contains(tile) or not is_in_range(range, eye, tile) { continue }
-    if not grid.is_open(tile) or beam.lights_center(depth, column) { seen.push(tile) }
+    if not grid.is_open(tile) or beam.lights_center(depth, column) {
+      light.seen.push(tile)
+    } else {
+      light.grazed.push(tile)
+    }
   }
 }
 

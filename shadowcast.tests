@@ -3,7 +3,7 @@ import ./plain
 
 fn view_of(map: Str, range: Range = 99) -> Text {
   picture = Picture(map)
-  picture.showing(cast(picture.grid(), picture.find('@'), range))
+  picture.showing(cast(picture.grid(), picture.find('@'), range).seen)
 }
 
 test "a pillar casts a widening shadow" {
@@ -74,7 +74,7 @@ test "sight between open tiles is mutual" (seed: u32, range: u8) {
   picture = Picture.random(seed)
   grid = picture.grid()
   floor = picture.tiles().filter(tile => grid.is_open(tile))
-  views = floor.map(eye => Set.of(cast(grid, eye, range % 16)))
+  views = floor.map(eye => Set.of(cast(grid, eye, range % 16).seen))
   for a in 0..floor.size {
     for b in 0..a { expect views[a].has(floor[b]) == views[b].has(floor[a]) }
   }
@@ -87,7 +87,7 @@ test "all of an empty room is seen from anywhere in it" {
   picture = Picture(wall + "\n#{".".repeat(width - 2)}#".repeat(height - 2) + "\n" + wall)
   grid = picture.grid()
   for eye in picture.tiles().filter(tile => grid.is_open(tile)) {
-    expect Set.of(cast(grid, eye, 99)) == Set.of(picture.tiles())
+    expect Set.of(cast(grid, eye, 99).seen) == Set.of(picture.tiles())
   }
 }
 
@@ -96,7 +96,7 @@ test "a cast shows what tracing rays does" (seed: u32, range: u8) {
   picture = Picture.random(seed)
   grid = picture.grid()
   eye = picture.tiles()[Int(seed) % picture.marks.size]
-  expect picture.showing(cast(grid, eye, range % 16))
+  expect picture.showing(cast(grid, eye, range % 16).seen)
     == picture.showing(plain.view(picture, eye, range % 16))
 }
 
@@ -105,6 +105,6 @@ test "a cast shows what tracing rays does, on every map of 4 by 3 tiles" {
     marks = List.filled_by(12, at => if ((walls << 1 >> at) & 1) == 1 { u8('#') } else { '.' })
     picture = Picture { width: 4, height: 3, marks }
     eye = Tile { x: 0, y: 0 }
-    expect Set.of(cast(picture.grid(), eye, 9)) == Set.of(plain.view(picture, eye, 9))
+    expect Set.of(cast(picture.grid(), eye, 9).seen) == Set.of(plain.view(picture, eye, 9))
   }
 }

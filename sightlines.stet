@@ -3,8 +3,8 @@
 pub module
 
 import ./grid { Grid }
-import ./shadowcast { Range, cast }
-import ./tile_set { TileSet }
+import ./shadowcast { Range }
+import ./view { View }
 
 pub type Tile = grid.Tile
 
@@ -12,12 +12,19 @@ pub type Tile = grid.Tile
 pub type Id = Int
 
 // Why a call was refused. A refused call changes nothing.
-pub type Problem = bad_size | bad_range | off_map | blocked | unknown_character | id_in_use
+pub type Problem =
+  | bad_size
+  | bad_range
+  | off_map
+  | blocked
+  | occupied
+  | unknown_character
+  | id_in_use
 
 // How one character's view changed. Each list goes row by row.
 pub data ViewChange { character: Id, entered: List<Tile>, left: List<Tile> }
 
-type Character { position: Tile, view: TileSet }
+type Character { position: Tile, view: View }
 
 // A map, and the characters on it.
 pub type Dungeon { grid: Grid, range: Range, characters: Map<Id, Character> }
@@ -38,10 +45,10 @@ export fn Dungeon.add(edit self, id: Id, position: Tile) -> ViewChange fails Pro
   if @characters.has(id) { fail :id_in_use }
   check_standing_room(@grid, position)
 
-  var character = Character { position, view: TileSet.empty() }
-  change = character.look(id, @grid, @range)
+  character = Character { position, view: View(@grid, position, @range) }
+  entered = character.view.seen.list()
   @characters[id] = character
-  change
+  ViewChange { character: id, entered, left: [] }
 }
 
 // Moves a character to any open tile, near or far. Characters don't block sight, so no other view
@@ -57,15 +64,34 @@ export fn Dungeon.move(edit self, id: Id, position: Tile) -> ViewChange fails Pr
 // Takes a character off the map. Her whole view is reported as having left.
 export fn Dungeon.remove(edit self, id: Id) -> ViewChange fails Problem {
   character = @characters.swap_remove(id) else fail :unknown_character
-  ViewChange { character: id, entered: [], left: character.view.list() }
+  ViewChange { character: id, entered: [], left: character.view.seen.list() }
+}
+
+// Opens or closes a door, which may be any tile. Returns a change for each character whose view is
+// now different. A door can't close on a character.
+export fn Dungeon.set_door(edit self, door: Tile, is_open: Bool) -> List<ViewChange> fails Problem {
+  if not @grid.contains(door) { fail :off_map }
+  if @grid.is_open(door) == is_open { return [] }
+  if @characters.any((_, character) => character.position == door) { fail :occupied }
+
+  @grid.set_open(door, is_open)
+  var changes = List<ViewChange>()
+  for id, edit character in @characters {
+    if not character.view.depends_on(door) { continue }
+
+    change = character.look(id, @grid, @range)
+    if not change.entered.is_empty() or not change.left.is_empty() { changes.push(change) }
+  }
+
+  changes
 }
 
 // The tiles that a character sees, row by row.
-export fn Dungeon.view(self, id: Id) -> List<Tile> fails Problem { @character(id).view.list() }
+export fn Dungeon.view(self, id: Id) -> List<Tile> fails Problem { @character(id).view.seen.list() }
 
 // Whether a character sees a tile. Nobody sees one that's off the map.
 export fn Dungeon.sees_tile(self, id: Id, tile: Tile) -> Bool fails Problem {
-  @character(id).view.has(tile)
+  @character(id).view.seen.has(tile)
 }
 
 // Whether one character sees another. The answer is the same with the two swapped.
@@ -78,7 +104,7 @@ export fn Dungeon.in_sight_of(self, id: Id) -> List<Id> fails Problem {
   viewer = @character(id)
   var ids = List<Id>()
   for other, character in @characters {
-    if other != id and viewer.view.has(character.position) { ids.push(other) }
+    if other != id and viewer.view.seen.has(character.position) { ids.push(other) }
   }
 
   ids
@@ -96,6 +122,10 @@ fn check_standing_room(map: Grid, tile: Tile) fails Problem {
 
 // Works out the view afresh, and returns how it changed.
 fn Character.look(edit self, id: Id, map: Grid, range: Range) -> ViewChange {
-  before = replace(edit @view, TileSet.of(cast(map, @position, range)))
-  ViewChange { character: id, entered: @view.without(before), left: before.without(@view) }
+  before = replace(edit @view, View(map, @position, range)).seen
+  ViewChange {
+    character: id,
+    entered: @view.seen.without(before),
+    left: before.without(@view.seen),
+  }
 }

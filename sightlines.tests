@@ -1,4 +1,5 @@
 import ./pictures { Picture }
+import ./plain
 
 const hero = 1
 const goblin = 2
@@ -68,4 +69,102 @@ test "a bad id or tile is refused" {
   expect dungeon.in_sight_of(3) fails :unknown_character
   expect not dungeon.sees_tile(hero, far)
   expect dungeon == before
+}
+
+test "opening a door shows each side to the other, and closing it hides them" {
+  var dungeon = dungeon_of("@.#g#.")
+  _ = dungeon.add(3, at(5, 0))
+  (east, west): (List<Tile>, List<Tile>) = ([at(3, 0), at(4, 0)], [at(0, 0), at(1, 0)])
+  expect dungeon.set_door(at(2, 0), true) == [
+    ViewChange { character: hero, entered: east, left: [] },
+    ViewChange { character: goblin, entered: west, left: [] },
+  ]
+
+  expect dungeon.in_sight_of(hero) == [goblin]
+  expect dungeon.set_door(at(2, 0), true) == []
+  expect dungeon.set_door(at(2, 0), false) == [
+    ViewChange { character: hero, entered: [], left: east },
+    ViewChange { character: goblin, entered: [], left: west },
+  ]
+}
+
+// **No stale view.** It isn't enough to recompute the views that hold the door.
+test "a door that she can't see hides a goblin when it closes" {
+  map = """
+    @.#.....
+    .....D..
+    .......g
+    """
+
+  var dungeon = dungeon_of(map)
+  door = Picture(map).find('D')
+  expect dungeon.sees(hero, goblin) and not dungeon.sees_tile(hero, door)
+  _ = dungeon.set_door(door, false)
+  expect not dungeon.sees(hero, goblin) and dungeon.sees_tile(hero, door)
+}
+
+test "a door can't close on a character, or be off the map" {
+  var dungeon = dungeon_of("@.g")
+  before = copy dungeon
+  expect dungeon.set_door(at(2, 0), false) fails :occupied
+  expect dungeon.set_door(at(3, 0), each(true, false)) fails :off_map
+  expect dungeon.set_door(at(2, 0), true) == []
+  expect dungeon == before
+}
+
+type Few = Int where 0 <= it < 4
+type Step = add(Few, u8) | move(Few, u8) | remove(Few) | door(u8, Bool)
+
+// What an engine knows: the map, where everyone is, and the views that the reports add up to.
+type Engine {
+  picture: Picture,
+  positions: Map<Id, Tile> = Map(),
+  views: Map<Id, Set<Tile>> = Map(),
+}
+
+fn Engine.apply(edit self, change: ViewChange) {
+  edit tiles = @views.get_or_insert(change.character, Set())
+  expect change.entered.all(tile => not tiles.has(tile))
+    and change.left.all(tile => tiles.has(tile))
+  tiles.extend(change.entered)
+  tiles.retain(tile => not change.left.has(tile))
+}
+
+fn Engine.play(edit self, edit dungeon: Dungeon, step: Step) {
+  tiles = @picture.tiles()
+  match step {
+    :add(id, place) => {
+      @apply(dungeon.add(id, tiles[Int(place) % tiles.size]))
+      @positions[id] = tiles[Int(place) % tiles.size]
+    }
+    :move(id, place) => {
+      @apply(dungeon.move(id, tiles[Int(place) % tiles.size]))
+      @positions[id] = tiles[Int(place) % tiles.size]
+    }
+    :remove(id) => {
+      @apply(dungeon.remove(id))
+      @positions.swap_remove(id)
+    }
+    :door(place, is_open) => {
+      for change in dungeon.set_door(tiles[Int(place) % tiles.size], is_open) { @apply(change) }
+      @picture.marks[Int(place) % tiles.size] = if is_open { '.' } else { '#' }
+    }
+  }
+}
+
+// **No stale view,** and **the engine's picture never drifts.**
+test "the reports add up to fresh views" (seed: u32, range: u8, steps: List<Step>) {
+  var engine = Engine { picture: Picture.random(seed) }
+  picture = copy engine.picture
+  var dungeon = Dungeon.new(picture.width, picture.height, picture.blocking(), range % 12)
+  for step in steps {
+    before = copy dungeon
+    engine.play(edit dungeon, step) catch _ { expect dungeon == before }
+
+    for id, position in engine.positions {
+      fresh = plain.view(engine.picture, position, range % 12)
+      expect dungeon.view(id) == fresh and engine.views[id] == Set.of(fresh)
+      for other, _ in engine.positions { expect dungeon.sees(id, other) == dungeon.sees(other, id) }
+    }
+  }
 }
