@@ -1,0 +1,16 @@
+#!/bin/sh
+# Builds the library, and runs its C++ callers. It starts in the package's folder.
+set -eu
+
+out=tmp/hosts
+stet build --lib c sightlines.stet -o $out
+
+compile() {
+  name=$1
+  shift
+  c++ -std=c++17 -Wall -Wextra -Werror -I$out "$@" hosts/cpp/$name.cpp $out/libsightlines.a -pthread -o $out/$name
+}
+
+# The sanitizers catch a result that the wrapper leaks or frees twice.
+compile tests -O1 -fsanitize=address,undefined -fno-sanitize-recover=all
+$out/tests
