@@ -14,3 +14,6 @@ compile() {
 # The sanitizers catch a result that the wrapper leaks or frees twice.
 compile tests -O1 -fsanitize=address,undefined -fno-sanitize-recover=all
 $out/tests
+
+compile demo -O1
+$out/demo | diff hosts/cpp/demo.expected -
