@@ -1,9 +1,11 @@
 // Tests the built library through its C++ interface.
 #include <cstdio>
 #include <cstdlib>
+#include <set>
+#include <thread>
 #include <utility>
 
-#include "sightlines.hpp"
+#include "level.hpp"
 
 using namespace sightlines;
 using Tiles = std::vector<Tile>;
@@ -68,9 +70,68 @@ static void a_dungeon_can_be_moved() {
   EXPECT(second.view(hero) == Tiles{{0, 0}});
 }
 
+// Characters wander and doors swing. After each door, the views that the reports add up to have to
+// equal those of a dungeon that's built afresh, and all sight has to be mutual.
+static void a_long_game_stays_fresh_and_fair(unsigned seed, int range) {
+  constexpr Id count = 16;
+  Level level(45, 25, seed);
+  Dungeon dungeon = level.dungeon(range);
+  Tiles positions;
+  std::vector<std::set<Tile>> views(count);
+  const auto apply = [&](const ViewChange &change) {
+    for (Tile tile : change.entered) EXPECT(views[change.character].insert(tile).second);
+    for (Tile tile : change.left) EXPECT(views[change.character].erase(tile) == 1);
+  };
+
+  for (Id id = 0; id < count; id++) {
+    positions.push_back(level.random_floor());
+    apply(dungeon.add(id, positions[id]));
+  }
+
+  for (int turn = 0; turn < 150; turn++) {
+    // Only one moves, since a step would refresh a view that a door had left stale.
+    const Id walker = level.below(count);
+    positions[walker] = level.random_step(positions[walker]);
+    apply(dungeon.move(walker, positions[walker]));
+
+    // Any tile can be a door, so half of the time this is one in the middle of a room.
+    const Tile door = turn % 2 ? level.doors[level.below(level.doors.size())] : level.random_floor();
+    if (std::set<Tile>(positions.begin(), positions.end()).count(door)) {
+      EXPECT(is_refused(Problem::occupied, [&] { dungeon.close_door(door); }));
+    } else {
+      level[door] = level.is_open(door) ? Level::closed_door : Level::open_door;
+      for (const ViewChange &change : dungeon.set_door(door, level.is_open(door))) apply(change);
+    }
+
+    Dungeon fresh = level.dungeon(range);
+    for (Id id = 0; id < count; id++) {
+      const Tiles expected = fresh.add(id, positions[id]).entered;
+      EXPECT(dungeon.view(id) == expected && Tiles(views[id].begin(), views[id].end()) == expected);
+      for (Id other = 0; other < id; other++) EXPECT(dungeon.sees(id, other) == dungeon.sees(other, id));
+    }
+  }
+}
+
+static void threads_can_read_one_dungeon_at_once() {
+  Level level(45, 25, 1);
+  Dungeon dungeon = level.dungeon(12);
+  const Tiles view = dungeon.add(hero, level.random_floor()).entered;
+  std::vector<std::thread> threads;
+  for (int i = 0; i < 4; i++) {
+    threads.emplace_back([&] {
+      for (int n = 0; n < 2000; n++) EXPECT(dungeon.view(hero) == view && dungeon.sees(hero, hero));
+    });
+  }
+  for (std::thread &thread : threads) thread.join();
+}
+
 int main() {
   a_door_shows_each_side_to_the_other();
   each_refusal_is_thrown();
   a_dungeon_can_be_moved();
+  for (unsigned seed = 0; seed < 4; seed++) {
+    for (int range : {3, 12, INT32_MAX}) a_long_game_stays_fresh_and_fair(seed, range);
+  }
+  threads_can_read_one_dungeon_at_once();
   std::puts("The C++ tests passed.");
 }
