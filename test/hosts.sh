@@ -17,3 +17,7 @@ $out/tests
 
 compile demo -O1
 $out/demo | diff hosts/cpp/demo.expected -
+
+# This runs the largest maps and ranges.
+compile bench -O2
+$out/bench

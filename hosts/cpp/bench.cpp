@@ -1,0 +1,52 @@
+// Times steps and doors through the C++ interface, from a game's size up to far beyond it.
+#include <chrono>
+#include <cstdio>
+
+#include "level.hpp"
+
+using namespace sightlines;
+
+template <typename Call>
+static double microseconds_each(int count, Call call) {
+  const auto start = std::chrono::steady_clock::now();
+  for (int i = 0; i < count; i++) call(i);
+  return std::chrono::duration<double, std::micro>(std::chrono::steady_clock::now() - start).count() / count;
+}
+
+static void measure(const char *name, Level level, int count, int range, int turns) {
+  Dungeon dungeon = level.dungeon(range);
+  std::vector<Tile> positions;
+  for (Id id = 0; id < count; id++) {
+    positions.push_back(level.random_floor());
+    dungeon.add(id, positions[id]);
+  }
+
+  // Doors go first, since nobody starts in a doorway.
+  const double door = microseconds_each(turns / 10, [&](int) {
+    const Tile tile = level.doors[level.below(level.doors.size())];
+    level[tile] = level.is_open(tile) ? Level::closed_door : Level::open_door;
+    dungeon.set_door(tile, level.is_open(tile));
+  });
+  const double step = microseconds_each(turns, [&](int turn) {
+    const Id id = turn % count;
+    positions[id] = level.random_step(positions[id]);
+    dungeon.move(id, positions[id]);
+  });
+  std::printf("%-6s %4d x %-4d %5d characters, range %4d: %9.1f us a step, %9.1f us a door\n", name, level.width,
+              level.height, count, range, step, door);
+}
+
+// Takes away everything but the doors and the outer wall, so that views are as large as they get.
+static Level opened_up(Level level) {
+  for (int y = 1; y < level.height - 1; y++) {
+    for (int x = 1; x < level.width - 1; x++) level[{x, y}] = Level::floor;
+  }
+  return level;
+}
+
+int main() {
+  measure("rooms", Level(81, 41, 1), 50, 12, 200'000);
+  measure("rooms", Level(1001, 1001, 1), 10'000, 2000, 50'000);
+  measure("field", opened_up(Level(201, 201, 1)), 200, 30, 10'000);
+  measure("field", opened_up(Level(1001, 1001, 1)), 4, 2000, 50);
+}
