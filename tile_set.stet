@@ -13,21 +13,39 @@ pub type TileSet {
   flags: List<Bool>,
 } where flags.size == width * height
 
-pub fn TileSet.empty() -> TileSet { TileSet { left: 0, top: 0, width: 0, height: 0, flags: [] } }
+pub fn TileSet.empty() -> TileSet {
+  claim every tile: Tile { not result.has(tile) }
+
+  TileSet { left: 0, top: 0, width: 0, height: 0, flags: [] }
+}
 
 pub fn TileSet.of(tiles: [Tile]) -> TileSet {
-  require tiles.all(tile => 0 <= tile.x < max_side and 0 <= tile.y < max_side)
+  proved require every tile in tiles { 0 <= tile.x < max_side and 0 <= tile.y < max_side }
+  claim every tile: Tile { result.has(tile) == tiles.has(tile) }
 
   first = tiles.first() else return TileSet.empty()
   var left = first.x, right = first.x, top = first.y, bottom = first.y
-  for tile in tiles {
+  for at, tile in tiles {
+    invariant 0 <= left <= right < max_side and 0 <= top <= bottom < max_side
+    invariant every done in tiles[..at] { left <= done.x <= right and top <= done.y <= bottom }
+
     (left, right) = (min(left, tile.x), max(right, tile.x))
     (top, bottom) = (min(top, tile.y), max(bottom, tile.y))
   }
 
   (width, height) = (right - left + 1, bottom - top + 1)
   var flags = List.filled(width * height, false)
-  for tile in tiles { flags[(tile.y - top) * width + (tile.x - left)] = true }
+  for at, tile in tiles {
+    invariant flags.size == width * height
+    invariant every y in top..top + height {
+      every x in left..left + width {
+        flags[(y - top) * width + (x - left)] == tiles[..at].has(Tile { x, y })
+      }
+    }
+
+    flags[(tile.y - top) * width + (tile.x - left)] = true
+  }
+
   TileSet { left, top, width, height, flags }
 }
 
@@ -39,9 +57,19 @@ pub fn TileSet.has(self, tile: Tile) -> Bool {
 
 // The tiles that are in this set and not in `other`, row by row.
 pub fn TileSet.without(self, other: TileSet) -> List<Tile> {
+  claim every tile: Tile { result.has(tile) == (@has(tile) and not other.has(tile)) }
+
   var tiles = List<Tile>()
   for y in @top..@top + @height {
+    invariant every tile: Tile {
+      tiles.has(tile) == (tile.y < y and @has(tile) and not other.has(tile))
+    }
+
     for x in @left..@left + @width {
+      invariant every tile: Tile {
+        tiles.has(tile) == ((tile.y, tile.x) < (y, x) and @has(tile) and not other.has(tile))
+      }
+
       tile = Tile { x, y }
       if @has(tile) and not other.has(tile) { tiles.push(tile) }
     }
@@ -51,4 +79,8 @@ pub fn TileSet.without(self, other: TileSet) -> List<Tile> {
 }
 
 // All the tiles, row by row.
-pub fn TileSet.list(self) -> List<Tile> { @without(TileSet.empty()) }
+pub fn TileSet.list(self) -> List<Tile> {
+  claim every tile: Tile { result.has(tile) == @has(tile) }
+
+  @without(TileSet.empty())
+}
