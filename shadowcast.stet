@@ -1,56 +1,14 @@
 // Symmetric shadowcasting. Light leaves the center of the eye's tile, and moves outward a row at a
 // time in each of four quadrants. A blocking tile casts the shadow of the diamond inside it.
 
+part proofs/shadowcast
+
+import ./beam { Beam, Depth }
 import ./grid { Grid, Tile }
+import ./sight { Quadrant, Ray }
 
 // The upper limit is C++'s int, and reaches across the largest map.
 pub type Range = Int where 0 <= it < 1 << 31
-
-pub fn is_in_range(range: Range, eye: Tile, tile: Tile) -> Bool {
-  (dx, dy) = (tile.x - eye.x, tile.y - eye.y)
-  dx * dx + dy * dy <= range * range
-}
-
-type Quadrant = north | east | south | west
-
-// Within a quadrant, `depth` counts rows away from the eye, and `column` runs along a row.
-fn Quadrant.tile(self, eye: Tile, depth: Int, column: Int) -> Tile {
-  match self {
-    :north => Tile { x: eye.x + column, y: eye.y - depth }
-    :east => Tile { x: eye.x + depth, y: eye.y + column }
-    :south => Tile { x: eye.x + column, y: eye.y + depth }
-    :west => Tile { x: eye.x - depth, y: eye.y + column }
-  }
-}
-
-// The exact fraction columns / rows.
-data Slope { columns: Int, rows: Int }
-
-// The slope that passes between a tile and the one in the column before it.
-fn edge_before(depth: Int, column: Int) -> Slope {
-  Slope { columns: 2 * column - 1, rows: 2 * depth }
-}
-
-// The light between two slopes.
-data Beam { start: Slope, end: Slope }
-
-const whole_quadrant = Beam {
-  start: Slope { columns: -1, rows: 1 },
-  end: Slope { columns: 1, rows: 1 },
-}
-
-// The first and last tiles that a beam falls on in a row. One that it only touches doesn't count.
-fn Beam.first_column(self, depth: Int) -> Int {
-  (2 * depth * @start.columns + @start.rows).floor_div(2 * @start.rows)
-}
-
-fn Beam.last_column(self, depth: Int) -> Int {
-  (2 * depth * @end.columns + @end.rows - 1).floor_div(2 * @end.rows)
-}
-
-fn Beam.lights_center(self, depth: Int, column: Int) -> Bool {
-  depth * @start.columns <= column * @start.rows and column * @end.rows <= depth * @end.columns
-}
 
 // The tiles within range that light falls on. One on a diagonal may be listed twice.
 pub data Light {
@@ -60,43 +18,141 @@ pub data Light {
   grazed: List<Tile>,
 }
 
+pub spec fn Light.falls_on(self, tile: Tile) -> Bool { @seen.has(tile) or @grazed.has(tile) }
+
 pub fn cast(grid: Grid, eye: Tile, range: Range) -> Light {
   require grid.contains(eye)
+  claim every tile: Tile {
+    result.seen.has(tile) == sight.is_visible(grid, eye, range, tile)
+  }
+
+  claim every tile: Tile {
+    result.falls_on(tile) == sight.is_exposed(grid, eye, range, tile)
+  }
 
   var light = Light { seen: [eye], grazed: [] }
-  for quadrant in Quadrant.all { cast_quadrant(grid, eye, range, quadrant, edit light) }
+  Sweep { grid, eye, range, quadrant: :north }.run(edit light)
+  Sweep { grid, eye, range, quadrant: :east }.run(edit light)
+  Sweep { grid, eye, range, quadrant: :south }.run(edit light)
+  Sweep { grid, eye, range, quadrant: :west }.run(edit light)
   light
 }
 
-fn cast_quadrant(grid: Grid, eye: Tile, range: Range, quadrant: Quadrant, edit light: Light) {
-  var beams: List<Beam> = [whole_quadrant], next = List<Beam>(), depth = 1
-  while depth <= range and not beams.is_empty() {
-    for beam in beams {
-      light_row(grid, eye, range, quadrant, depth, beam, edit light)
-      pass_row(grid, eye, quadrant, depth, beam, edit next)
-    }
+// One quadrant of a cast.
+type Sweep { grid: read Grid, eye: Tile, range: Range, quadrant: Quadrant } where grid.contains(eye)
 
-    swap(edit beams, edit next)
-    next.clear()
-    depth += 1
+fn Sweep.tile(self, depth: Depth, column: Int) -> Tile {
+  require -depth <= column <= depth
+  claim @depth_of(result) == depth and @column_of(result) == column
+  claim @grid.is_open_at(result.x, result.y) == @is_open(depth, column)
+
+  match @quadrant {
+    :north => Tile { x: @eye.x + column, y: @eye.y - depth }
+    :east => Tile { x: @eye.x + depth, y: @eye.y + column }
+    :south => Tile { x: @eye.x + column, y: @eye.y + depth }
+    :west => Tile { x: @eye.x - depth, y: @eye.y + column }
   }
 }
 
-// Records what a beam shows of one row. Any light shows a blocking tile, which keeps a room's walls
-// whole. An open tile has to be lit at its center, where an eye would be, which keeps sight mutual.
-fn light_row(
-  grid: Grid,
-  eye: Tile,
-  range: Range,
-  quadrant: Quadrant,
-  depth: Int,
-  beam: Beam,
-  edit light: Light,
-) {
-  for column in beam.first_column(depth)..beam.last_column(depth) + 1 {
-    tile = quadrant.tile(eye, depth, column)
-    if not grid.contains(tile) or not is_in_range(range, eye, tile) { continue }
-    if not grid.is_open(tile) or beam.lights_center(depth, column) {
+fn Sweep.is_within(self, tile: Tile) -> Bool {
+  claim result == sight.is_within(@grid, @eye, @range, tile)
+
+  if not @grid.contains(tile) { return false }
+  (dx, dy) = (tile.x - @eye.x, tile.y - @eye.y)
+  dx * dx + dy * dy <= @range * @range
+}
+
+// Adds what's lit in this quadrant, a row at a time, until no light is left.
+fn Sweep.run(self, edit light: Light) {
+  claim every tile: Tile {
+    light.seen.has(tile) == ((old light).seen.has(tile) or @shows(tile))
+  }
+
+  claim every tile: Tile {
+    light.falls_on(tile) == ((old light).falls_on(tile) or @exposes(tile))
+  }
+
+  var beams: List<Beam> = [Beam.whole_quadrant()], next = List<Beam>()
+  last_depth = min(@range, max(@grid.width, @grid.height) - 1)
+  for depth in 1..last_depth + 1 {
+    invariant @arrives(beams, depth)
+    invariant every tile: Tile {
+      light.seen.has(tile)
+        == ((old light).seen.has(tile) or (@depth_of(tile) < depth and @shows(tile)))
+    }
+
+    invariant every tile: Tile {
+      light.falls_on(tile)
+        == ((old light).falls_on(tile) or (@depth_of(tile) < depth and @exposes(tile)))
+    }
+
+    if beams.is_empty() { break }
+
+    @light_row(depth, beams, edit light)
+    @pass_row(depth, beams, edit next)
+    swap(edit beams, edit next)
+  }
+}
+
+// Records what the beams show of one row.
+fn Sweep.light_row(self, depth: Depth, beams: [Beam], edit light: Light) {
+  proved require @arrives(beams, depth)
+  claim every tile: Tile {
+    light.seen.has(tile)
+      == ((old light).seen.has(tile) or (@depth_of(tile) == depth and @shows(tile)))
+  }
+
+  claim every tile: Tile {
+    light.falls_on(tile)
+      == ((old light).falls_on(tile) or (@depth_of(tile) == depth and @exposes(tile)))
+  }
+
+  for at, beam in beams {
+    invariant every tile: Tile {
+      light.seen.has(tile)
+        == ((old light).seen.has(tile) or any done in beams[..at] { @shows_by(done, depth, tile) })
+    }
+
+    invariant every tile: Tile {
+      light.falls_on(tile)
+        == ((old light).falls_on(tile)
+          or any done in beams[..at] { @exposes_by(done, depth, tile) })
+    }
+
+    @light_tiles(depth, beam, edit light)
+  }
+
+  proof beams_light_the_row(self, beams, depth)
+}
+
+// Any light shows a blocking tile, which keeps a room's walls whole. An open tile has to be lit at
+// its center, where an eye would be, which keeps sight mutual.
+fn Sweep.light_tiles(self, depth: Depth, beam: Beam, edit light: Light) {
+  claim every tile: Tile {
+    light.seen.has(tile) == ((old light).seen.has(tile) or @shows_by(beam, depth, tile))
+  }
+
+  claim every tile: Tile {
+    light.falls_on(tile) == ((old light).falls_on(tile) or @exposes_by(beam, depth, tile))
+  }
+
+  (first, last) = beam.columns(depth)
+  for column in first..last + 1 {
+    invariant every tile: Tile {
+      light.seen.has(tile)
+        == ((old light).seen.has(tile)
+          or (@column_of(tile) < column and @shows_by(beam, depth, tile)))
+    }
+
+    invariant every tile: Tile {
+      light.falls_on(tile)
+        == ((old light).falls_on(tile)
+          or (@column_of(tile) < column and @exposes_by(beam, depth, tile)))
+    }
+
+    tile = @tile(depth, column)
+    if not @is_within(tile) { continue }
+    if not @grid.is_open(tile) or beam.lights_center(depth, column) {
       light.seen.push(tile)
     } else {
       light.grazed.push(tile)
@@ -104,25 +160,45 @@ fn light_row(
   }
 }
 
-// Adds to `next` the parts of a beam that get through one row: a beam for each run of open tiles.
-fn pass_row(
-  grid: Grid,
-  eye: Tile,
-  quadrant: Quadrant,
-  depth: Int,
-  beam: Beam,
-  edit next: List<Beam>,
-) {
-  var start = beam.start, is_in_run = false
-  for column in beam.first_column(depth)..beam.last_column(depth) + 1 {
-    is_open = grid.is_open(quadrant.tile(eye, depth, column))
-    if not is_open {
-      if is_in_run { next.push(Beam { start, end: edge_before(depth, column) }) }
-      start = edge_before(depth, column + 1)
+// Replaces `next` with the parts of the beams that get through one row.
+fn Sweep.pass_row(self, depth: Depth, beams: [Beam], edit next: List<Beam>) {
+  proved require @arrives(beams, depth)
+  claim @arrives(next, depth + 1)
+
+  next.clear()
+  for at, beam in beams {
+    invariant every ray: Ray {
+      carry(next, ray) == (carry(beams[..at], ray) and @is_open(depth, ray.column(depth)))
     }
 
-    is_in_run = is_open
+    @split(depth, beam, edit next)
+  }
+}
+
+// Adds a narrower beam to `next` for each run of open tiles that this one falls on.
+fn Sweep.split(self, depth: Depth, beam: Beam, edit next: List<Beam>) {
+  claim every ray: Ray {
+    carry(next, ray)
+      == (carry(old next, ray) or (beam.holds(ray) and @is_open(depth, ray.column(depth))))
   }
 
-  if is_in_run { next.push(Beam { start, end: beam.end }) }
+  (first, last) = beam.columns(depth)
+  var run_start = first
+  for column in first..last + 1 {
+    invariant first <= run_start <= column
+      and every passed in run_start..column { @is_open(depth, passed) }
+    invariant every ray: Ray {
+      carry(next, ray)
+        == (carry(old next, ray)
+          or (beam.holds(ray)
+            and ray.column(depth) < run_start
+            and @is_open(depth, ray.column(depth))))
+    }
+
+    if @grid.is_open(@tile(depth, column)) { continue }
+    if run_start < column { next.push(beam.through(depth, run_start, column - 1)) }
+    run_start = column + 1
+  }
+
+  if run_start <= last { next.push(beam.through(depth, run_start, last)) }
 }

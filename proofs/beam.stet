@@ -1,0 +1,81 @@
+// Lemmas that connect a beam's arithmetic to the rays that it holds.
+
+part of beam
+
+proof fn rounds_to_its_tiles(beam: Beam, depth: Int, first: Int, last: Int) {
+  require depth >= 1
+  require first == (2 * depth * beam.start.columns + beam.start.rows).floor_div(2 * beam.start.rows)
+  require last == (2 * depth * beam.end.columns + beam.end.rows - 1).floor_div(2 * beam.end.rows)
+  claim -depth <= first <= last <= depth
+  claim every ray: Ray {
+    if beam.holds(ray) { first <= ray.column(depth) <= last }
+  }
+
+  claim every column: Int { beam.falls_on(depth, column) == (first <= column <= last) }
+
+  prove -depth <= first and last <= depth
+  prove (2 * first - 1) * beam.start.rows <= beam.start.columns * (2 * depth)
+  prove beam.end.columns * (2 * depth) <= (2 * last + 1) * beam.end.rows
+  prove every ray: Ray {
+    if beam.holds(ray) { first <= ray.column(depth) <= last }
+  } by {
+    sight.slope_and_edge(ray, beam.start.columns, beam.start.rows, depth, first)
+    sight.slope_and_edge(ray, beam.end.columns, beam.end.rows, depth, last + 1)
+  }
+
+  prove beam.holds(Ray { columns: beam.start.columns, rows: beam.start.rows, leans_high: true })
+  prove first <= last
+  prove every column in first..last + 1 { beam.falls_on(depth, column) } by {
+    prove beam.start.columns * (2 * depth) < (2 * column + 1) * beam.start.rows
+    prove (2 * column - 1) * beam.end.rows < beam.end.columns * (2 * depth)
+    falls_between_edges(beam, depth, column)
+  }
+}
+
+proof fn falls_between_edges(beam: Beam, depth: Int, column: Int) {
+  require depth >= 1
+
+  spec starts_in_time = beam.start.columns * (2 * depth) < (2 * column + 1) * beam.start.rows
+  spec ends_in_time = (2 * column - 1) * beam.end.rows < beam.end.columns * (2 * depth)
+  claim beam.falls_on(depth, column) == (starts_in_time and ends_in_time)
+
+  if starts_in_time and ends_in_time {
+    // This ray runs along whichever comes later: the beam's start, or the tile's.
+    ray = if beam.start.columns * (2 * depth) < (2 * column - 1) * beam.start.rows {
+      Ray { columns: 2 * column - 1, rows: 2 * depth, leans_high: true }
+    } else {
+      Ray { columns: beam.start.columns, rows: beam.start.rows, leans_high: true }
+    }
+
+    sight.column_by_edge(ray, depth, column)
+    sight.column_by_edge(ray, depth, column + 1)
+    prove beam.holds(ray) and ray.column(depth) == column
+  } else {
+    prove every ray: Ray { not (beam.holds(ray) and ray.column(depth) == column) } by {
+      sight.slope_and_edge(ray, beam.start.columns, beam.start.rows, depth, column + 1)
+      sight.slope_and_edge(ray, beam.end.columns, beam.end.rows, depth, column)
+    }
+  }
+}
+
+pub proof fn Beam.center_is_part_of_tile(self, depth: Int, column: Int) {
+  claim if @holds_center(depth, column) { @falls_on(depth, column) }
+
+  if depth >= 1 {
+    sight.hits_its_aim(depth, column, true)
+    sight.hits_its_aim(depth, column, false)
+  }
+}
+
+proof fn orders_rays(a: Slope, b: Slope) {
+  claim every ray: Ray {
+    if a.is_below(b) {
+      if ray.is_below(a.columns, a.rows) { ray.is_below(b.columns, b.rows) }
+    } else {
+      if ray.is_below(b.columns, b.rows) { ray.is_below(a.columns, a.rows) }
+    }
+  } by {
+    sight.stays_below(ray, a.columns, a.rows, b.columns, b.rows)
+    sight.stays_below(ray, b.columns, b.rows, a.columns, a.rows)
+  }
+}

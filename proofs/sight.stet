@@ -1,0 +1,39 @@
+// Lemmas about rays.
+
+part of sight
+
+// A ray is in an earlier column just when it passes below the edge that this one begins at.
+pub proof fn column_by_edge(ray: Ray, depth: Int, column: Int) {
+  require depth >= 1
+  claim (ray.column(depth) < column) == ray.is_below(2 * column - 1, 2 * depth)
+}
+
+// A ray that's below one slope is below any higher one.
+pub proof fn stays_below(ray: Ray, columns: Int, rows: Int, higher_columns: Int, higher_rows: Int) {
+  require rows > 0, higher_rows > 0
+  claim if columns * higher_rows <= higher_columns * rows and ray.is_below(columns, rows) {
+    ray.is_below(higher_columns, higher_rows)
+  }
+}
+
+// A ray that's aimed at a tile's center is in that tile.
+pub proof fn hits_its_aim(depth: Int, column: Int, leans_high: Bool) {
+  require depth >= 1
+  claim Ray { columns: column, rows: depth, leans_high }.column(depth) == column
+}
+
+// Which side of a tile's edge a ray is on, given its side of some other slope.
+pub proof fn slope_and_edge(ray: Ray, columns: Int, rows: Int, depth: Int, column: Int) {
+  require rows > 0, depth >= 1
+  claim if columns * (2 * depth) <= (2 * column - 1) * rows and ray.is_below(columns, rows) {
+    ray.column(depth) < column
+  }
+
+  claim if (2 * column - 1) * rows <= columns * (2 * depth) and ray.column(depth) < column {
+    ray.is_below(columns, rows)
+  }
+
+  column_by_edge(ray, depth, column)
+  stays_below(ray, columns, rows, 2 * column - 1, 2 * depth)
+  stays_below(ray, 2 * column - 1, 2 * depth, columns, rows)
+}
