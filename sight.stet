@@ -1,7 +1,7 @@
 // What it means for a tile to be visible, in terms of straight rays. Claims use this, and none of
 // it runs.
 
-part proofs/sight
+part proofs/sight, proofs/fairness
 
 import ./grid { Grid, Tile }
 
