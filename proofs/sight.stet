@@ -37,3 +37,9 @@ pub proof fn slope_and_edge(ray: Ray, columns: Int, rows: Int, depth: Int, colum
   stays_below(ray, columns, rows, 2 * column - 1, 2 * depth)
   stays_below(ray, 2 * column - 1, 2 * depth, columns, rows)
 }
+
+// A ray never turns back toward the middle of its quadrant.
+proof fn moves_outward(ray: Ray, row: Int, depth: Int) {
+  require 0 <= row <= depth
+  claim 0 <= ray.column(row) <= ray.column(depth) or ray.column(depth) <= ray.column(row) <= 0
+}

@@ -1,0 +1,91 @@
+// **No stale view.** A door that no light falls on makes no difference to a view, so that view
+// needn't be worked out again.
+
+part of sight
+
+pub proof fn unlit_door_changes_nothing(was: Grid, now: Grid, door: Tile, eye: Tile, range: Int) {
+  require now.matches_except(was, door), not is_exposed(was, eye, range, door)
+  claim every tile: Tile {
+    is_visible(now, eye, range, tile) == is_visible(was, eye, range, tile)
+      and is_exposed(now, eye, range, tile) == is_exposed(was, eye, range, tile)
+  } by {
+    if is_within(was, eye, range, tile) {
+      prove every quadrant: Quadrant {
+        is_seen_in(now, eye, quadrant, tile) == is_seen_in(was, eye, quadrant, tile)
+          and is_lit_in(now, eye, quadrant, tile) == is_lit_in(was, eye, quadrant, tile)
+      } by {
+        keeps_its_light(was, now, door, eye, range, quadrant, tile)
+      }
+    }
+  }
+}
+
+proof fn keeps_its_light(
+  was: Grid,
+  now: Grid,
+  door: Tile,
+  eye: Tile,
+  range: Int,
+  quadrant: Quadrant,
+  tile: Tile,
+) {
+  require now.matches_except(was, door), not is_exposed(was, eye, range, door)
+  require is_within(was, eye, range, tile)
+  claim is_lit_in(now, eye, quadrant, tile) == is_lit_in(was, eye, quadrant, tile)
+  claim is_seen_in(now, eye, quadrant, tile) == is_seen_in(was, eye, quadrant, tile)
+
+  (depth, column) = (quadrant.depth_of(eye, tile), quadrant.column_of(eye, tile))
+  if depth >= 1 {
+    prove depth * depth + column * column <= range * range
+    prove every ray: Ray {
+      if ray.column(depth) == column {
+        ray.reaches(now, eye, quadrant, depth) == ray.reaches(was, eye, quadrant, depth)
+      }
+    } by {
+      keeps_its_path(was, now, door, eye, range, quadrant, ray, depth)
+    }
+
+    hits_its_aim(depth, column, true)
+    hits_its_aim(depth, column, false)
+    prove is_center_lit(now, eye, quadrant, depth, column)
+      == is_center_lit(was, eye, quadrant, depth, column)
+    prove if is_center_lit(was, eye, quadrant, depth, column) {
+      is_lit(was, eye, quadrant, depth, column)
+    }
+  }
+}
+
+// If a ray met the door on its way to a tile within range, it would have lit the door.
+proof fn keeps_its_path(
+  was: Grid,
+  now: Grid,
+  door: Tile,
+  eye: Tile,
+  range: Int,
+  quadrant: Quadrant,
+  ray: Ray,
+  depth: Int,
+) {
+  require now.matches_except(was, door), not is_exposed(was, eye, range, door)
+  require depth >= 1, depth * depth + ray.column(depth) * ray.column(depth) <= range * range
+  decreases depth
+  claim ray.reaches(now, eye, quadrant, depth) == ray.reaches(was, eye, quadrant, depth)
+
+  if depth > 1 {
+    row = depth - 1
+    column = ray.column(row)
+    moves_outward(ray, row, depth)
+    prove column * column <= ray.column(depth) * ray.column(depth)
+    prove row * row + column * column <= range * range
+    keeps_its_path(was, now, door, eye, range, quadrant, ray, row)
+    if ray.reaches(was, eye, quadrant, row) {
+      prove is_lit(was, eye, quadrant, row, column)
+      if quadrant.depth_of(eye, door) == row and quadrant.column_of(eye, door) == column {
+        prove is_lit_in(was, eye, quadrant, door)
+        prove not was.contains(door)
+      }
+
+      prove quadrant.is_open(now, eye, row, column) == quadrant.is_open(was, eye, row, column)
+    }
+  }
+}
