@@ -2,8 +2,11 @@
 
 pub module
 
+part proofs/sightlines
+
 import ./grid { Grid }
 import ./shadowcast { Range }
+import ./sight
 import ./view { View }
 
 pub type Tile = grid.Tile
@@ -24,15 +27,72 @@ pub type Problem =
 // How one character's view changed. Each list goes row by row.
 pub data ViewChange { character: Id, entered: List<Tile>, left: List<Tile> }
 
+fn ViewChange.is_empty(self) -> Bool { @entered.is_empty() and @left.is_empty() }
+
 type Character { position: Tile, view: View }
 
 // A map, and the characters on it.
 pub type Dungeon { grid: Grid, range: Range, characters: Map<Id, Character> }
+  // **No stale view.** Also, everyone stands on an open tile.
+  claim every _, character in @characters {
+    @grid.is_open_at(character.position.x, character.position.y)
+      and character.view.is_fresh(@grid, character.position, @range)
+  }
+
+  claim every method { @range == old @range }
+  claim every method except [set_door] { identical(@grid, old @grid) }
+
+spec fn Dungeon.position_of(self, id: Id) -> Tile? { @characters.get(id)?.position }
+
+// What a character should see. This goes by the map as it is now, and not by her stored view.
+spec fn Dungeon.is_visible(self, id: Id, tile: Tile) -> Bool {
+  @position_of(id) is some(eye) and sight.is_visible(@grid, eye, @range, tile)
+}
+
+spec fn Dungeon.has_in_view(self, viewer: Id, target: Id) -> Bool {
+  @position_of(target) is some(tile) and @is_visible(viewer, tile)
+}
+
+// Whether a character is now at `position`, and everyone else is where they were.
+spec fn Dungeon.has_placed(self, was: Dungeon, id: Id, position: Tile?) -> Bool {
+  every other: Id {
+    @position_of(other) == if other == id { position } else { was.position_of(other) }
+  }
+}
+
+// **The engine's picture never drifts.**
+spec fn ViewChange.is_exact(self, was: Dungeon, now: Dungeon) -> Bool {
+  every tile: Tile {
+    @entered.has(tile)
+        == (now.is_visible(@character, tile) and not was.is_visible(@character, tile))
+      and @left.has(tile)
+        == (was.is_visible(@character, tile) and not now.is_visible(@character, tile))
+  }
+}
+
+// Whether there's one exact report for each view that changed, and none for any other.
+spec fn reports_all(changes: [ViewChange], was: Dungeon, now: Dungeon) -> Bool {
+  (every change in changes { change.is_exact(was, now) and not change.is_empty() })
+    and (every j in 0..changes.size {
+      every i in 0..j { changes[i].character != changes[j].character }
+    })
+    and every id: Id {
+      (any change in changes { change.character == id })
+        or every tile: Tile { now.is_visible(id, tile) == was.is_visible(id, tile) }
+    }
+}
 
 // `blocking` has a byte for each tile, row by row, which is 0 if the tile is open. A character sees
 // as far as `range`, measured in a straight line between the centers of tiles.
 export fn Dungeon.new(width: Int, height: Int, blocking: [u8], range: Int) -> Dungeon
     fails Problem {
+  claim succeeds == (Grid.of(width, height, blocking) is not none and 0 <= range < 1 << 31)
+  claim if succeeds {
+    Grid.of(width, height, blocking) == result.grid
+      and result.range == range
+      and result.characters.is_empty()
+  }
+
   Dungeon {
     grid: Grid.of(width, height, blocking) else fail :bad_size,
     range: Range.of(range) else fail :bad_range,
@@ -42,6 +102,14 @@ export fn Dungeon.new(width: Int, height: Int, blocking: [u8], range: Int) -> Du
 
 // Puts a new character on an open tile. Her whole view is reported as having entered.
 export fn Dungeon.add(edit self, id: Id, position: Tile) -> ViewChange fails Problem {
+  claim succeeds == (not (old @characters).has(id) and @grid.is_open(position))
+  claim if fails { identical(self, old self) }
+  claim if succeeds {
+    @has_placed(old self, id, position)
+      and result.character == id
+      and result.is_exact(old self, self)
+  }
+
   if @characters.has(id) { fail :id_in_use }
   check_standing_room(@grid, position)
 
@@ -54,6 +122,14 @@ export fn Dungeon.add(edit self, id: Id, position: Tile) -> ViewChange fails Pro
 // Moves a character to any open tile, near or far. Characters don't block sight, so no other view
 // changes.
 export fn Dungeon.move(edit self, id: Id, position: Tile) -> ViewChange fails Problem {
+  claim succeeds == ((old @characters).has(id) and @grid.is_open(position))
+  claim if fails { identical(self, old self) }
+  claim if succeeds {
+    @has_placed(old self, id, position)
+      and result.character == id
+      and result.is_exact(old self, self)
+  }
+
   edit character = @characters.get(id) else fail :unknown_character
   check_standing_room(@grid, position)
 
@@ -63,6 +139,12 @@ export fn Dungeon.move(edit self, id: Id, position: Tile) -> ViewChange fails Pr
 
 // Takes a character off the map. Her whole view is reported as having left.
 export fn Dungeon.remove(edit self, id: Id) -> ViewChange fails Problem {
+  claim succeeds == (old @characters).has(id)
+  claim if fails { identical(self, old self) }
+  claim if succeeds {
+    @has_placed(old self, id, none) and result.character == id and result.is_exact(old self, self)
+  }
+
   character = @characters.swap_remove(id) else fail :unknown_character
   ViewChange { character: id, entered: [], left: character.view.seen.list() }
 }
@@ -70,37 +152,79 @@ export fn Dungeon.remove(edit self, id: Id) -> ViewChange fails Problem {
 // Opens or closes a door, which may be any tile. Returns a change for each character whose view is
 // now different. A door can't close on a character.
 export fn Dungeon.set_door(edit self, door: Tile, is_open: Bool) -> List<ViewChange> fails Problem {
+  spec is_occupied = any _, character in old @characters { character.position == door }
+  claim succeeds == (@grid.contains(door) and (is_open or not is_occupied))
+  claim if fails { identical(self, old self) }
+  claim if succeeds {
+    @grid.is_open(door) == is_open and @grid.matches_except(old @grid, door)
+  }
+
+  claim every id: Id { @position_of(id) == (old self).position_of(id) }
+  claim if succeeds { reports_all(result, old self, self) }
+
   if not @grid.contains(door) { fail :off_map }
   if @grid.is_open(door) == is_open { return [] }
   if @characters.any((_, character) => character.position == door) { fail :occupied }
 
   @grid.set_open(door, is_open)
-  var changes = List<ViewChange>()
-  for id, edit character in @characters {
-    if not character.view.depends_on(door) { continue }
-
-    change = character.look(id, @grid, @range)
-    if not change.entered.is_empty() or not change.left.is_empty() { changes.push(change) }
+  prove every _, character in @characters {
+    character.view.depends_on(door) or character.view.is_fresh(@grid, character.position, @range)
+  } by {
+    if not character.view.depends_on(door) {
+      character.view.stays_fresh(old @grid, @grid, door, character.position, @range)
+    }
   }
 
-  changes
+  refresh_views(edit @characters, @grid, @range, door)
 }
 
 // The tiles that a character sees, row by row.
-export fn Dungeon.view(self, id: Id) -> List<Tile> fails Problem { @character(id).view.seen.list() }
+export fn Dungeon.view(self, id: Id) -> List<Tile> fails Problem {
+  claim succeeds == @characters.has(id)
+  claim if succeeds {
+    every tile: Tile { result.has(tile) == @is_visible(id, tile) }
+  }
+
+  @character(id).view.seen.list()
+}
 
 // Whether a character sees a tile. Nobody sees one that's off the map.
 export fn Dungeon.sees_tile(self, id: Id, tile: Tile) -> Bool fails Problem {
+  claim succeeds == @characters.has(id)
+  claim if succeeds { result == @is_visible(id, tile) }
+
   @character(id).view.seen.has(tile)
 }
 
 // Whether one character sees another. The answer is the same with the two swapped.
 export fn Dungeon.sees(self, viewer: Id, target: Id) -> Bool fails Problem {
+  claim succeeds == (@characters.has(viewer) and @characters.has(target))
+  claim if succeeds { result == @has_in_view(viewer, target) }
+
+  // **No unfair ambush.**
+  claim if succeeds { result == @has_in_view(target, viewer) }
+
+  proof @sight_is_mutual()
   @sees_tile(viewer, @character(target).position)
 }
 
 // The other characters that this one sees, who are also just those that see her.
 export fn Dungeon.in_sight_of(self, id: Id) -> List<Id> fails Problem {
+  claim succeeds == @characters.has(id)
+  claim if succeeds {
+    every other: Id {
+      result.has(other) == (other != id and @has_in_view(id, other))
+    }
+  }
+
+  // **No unfair ambush.**
+  claim if succeeds {
+    every other: Id {
+      result.has(other) == (other != id and @has_in_view(other, id))
+    }
+  }
+
+  proof @sight_is_mutual()
   viewer = @character(id)
   var ids = List<Id>()
   for other, character in @characters {
@@ -120,8 +244,61 @@ fn check_standing_room(map: Grid, tile: Tile) fails Problem {
   if not map.is_open(tile) { fail :blocked }
 }
 
+// Works out again just the views that depend on a door, and reports those that changed.
+fn refresh_views(
+  edit characters: Map<Id, Character>,
+  map: Grid,
+  range: Range,
+  door: Tile,
+) -> List<ViewChange> {
+  proved require every _, character in characters {
+    map.contains(character.position)
+      and (character.view.depends_on(door)
+        or character.view.is_fresh(map, character.position, range))
+  }
+
+  claim every id: Id {
+    characters.get(id)?.position == (old characters).get(id)?.position
+  }
+
+  claim every _, character in characters { character.view.is_fresh(map, character.position, range) }
+  claim lists_changes(result, old characters, characters)
+
+  var changes = List<ViewChange>()
+  for id, edit character in characters {
+    invariant every other: Id {
+      characters.get(other)?.position == (old characters).get(other)?.position
+    }
+
+    invariant every other, standing in characters {
+      if _rest.has(other) {
+        identical(standing, (old characters)[other])
+      } else {
+        standing.view.is_fresh(map, standing.position, range)
+      }
+    }
+
+    invariant every change in changes { not _rest.has(change.character) }
+    invariant lists_changes(changes, old characters, characters)
+
+    if not character.view.depends_on(door) { continue }
+
+    change = character.look(id, map, range)
+    if not change.is_empty() { changes.push(change) }
+  }
+
+  changes
+}
+
 // Works out the view afresh, and returns how it changed.
 fn Character.look(edit self, id: Id, map: Grid, range: Range) -> ViewChange {
+  require map.contains(@position)
+  claim @position == old @position
+    and @view.is_fresh(map, @position, range)
+    and result.character == id
+  claim result.leads(old @view, @view)
+  claim if result.is_empty() { looks_the_same(old @view, @view) }
+
   before = replace(edit @view, View(map, @position, range)).seen
   ViewChange {
     character: id,

@@ -1,0 +1,48 @@
+// The terms and the lemma that the proofs of a Dungeon's methods use.
+
+part of sightlines
+
+// Whether a change is the difference between two stored views.
+spec fn ViewChange.leads(self, was: View, now: View) -> Bool {
+  opaque
+  every tile: Tile {
+    @entered.has(tile) == (now.seen.has(tile) and not was.seen.has(tile))
+      and @left.has(tile) == (was.seen.has(tile) and not now.seen.has(tile))
+  }
+}
+
+spec fn looks_the_same(was: View, now: View) -> Bool {
+  opaque
+  every tile: Tile { was.seen.has(tile) == now.seen.has(tile) }
+}
+
+// `reports_all`, in terms of the stored views.
+spec fn lists_changes(
+  changes: [ViewChange],
+  was: Map<Id, Character>,
+  now: Map<Id, Character>,
+) -> Bool {
+  (every change in changes {
+    was.get(change.character) is some(a)
+      and now.get(change.character) is some(b)
+      and change.leads(a.view, b.view)
+      and not change.is_empty()
+  })
+    and (every j in 0..changes.size {
+      every i in 0..j { changes[i].character != changes[j].character }
+    })
+    and every id, b in now {
+      (any change in changes { change.character == id })
+        or (was.get(id) is some(a) and looks_the_same(a.view, b.view))
+    }
+}
+
+proof fn Dungeon.sight_is_mutual(self) {
+  claim every a: Id {
+    every b: Id { @has_in_view(a, b) == @has_in_view(b, a) }
+  } by {
+    if @position_of(a) is some(here) and @position_of(b) is some(there) {
+      sight.sight_is_mutual(@grid, @range, here, there)
+    }
+  }
+}
