@@ -1,7 +1,7 @@
 // What it means for a tile to be visible, in terms of straight rays. Claims use this, and none of
 // it runs.
 
-part proofs/sight, proofs/fairness, proofs/doors
+part proofs/sight, proofs/fairness, proofs/doors, proofs/rooms
 
 import ./grid { Grid, Tile }
 
