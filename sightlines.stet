@@ -2,6 +2,9 @@
 
 pub module
 
+// A panic would end the game, so every index and sum in the library has to be proved.
+must not panic
+
 part proofs/sightlines
 
 import ./grid { Grid }
