@@ -83,9 +83,15 @@ pub fn Beam.through(self, depth: Depth, first: Int, last: Int) -> Beam {
     result.holds(ray) == (@holds(ray) and first <= ray.column(depth) <= last)
   }
 
-  proof falls_between_edges(self, depth, first)
-  proof falls_between_edges(self, depth, last)
   (low, high) = (edge_before(depth, first), edge_before(depth, last + 1))
+
+  // The beam starts before the first tile ends, so the result has some width.
+  proof falls_between_edges(self, depth, first)
+
+  // It ends after the last tile starts, too.
+  proof falls_between_edges(self, depth, last)
+
+  // A ray is in these tiles just when it's between their outer edges.
   prove every ray: Ray {
     (ray.column(depth) < first) == ray.is_below(low.columns, low.rows)
       and (ray.column(depth) <= last) == ray.is_below(high.columns, high.rows)
@@ -94,8 +100,6 @@ pub fn Beam.through(self, depth: Depth, first: Int, last: Int) -> Beam {
     sight.column_by_edge(ray, depth, last + 1)
   }
 
-  proof orders_rays(@start, low)
-  proof orders_rays(high, @end)
   Beam {
     start: if @start.is_below(low) { low } else { @start },
     end: if high.is_below(@end) { high } else { @end },

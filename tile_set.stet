@@ -61,10 +61,6 @@ pub fn TileSet.without(self, other: TileSet) -> List<Tile> {
 
   var tiles = List<Tile>()
   for y in @top..@top + @height {
-    invariant every tile: Tile {
-      tiles.has(tile) == (tile.y < y and @has(tile) and not other.has(tile))
-    }
-
     for x in @left..@left + @width {
       invariant every tile: Tile {
         tiles.has(tile) == ((tile.y, tile.x) < (y, x) and @has(tile) and not other.has(tile))

@@ -14,8 +14,6 @@ proof fn rounds_to_its_tiles(beam: Beam, depth: Int, first: Int, last: Int) {
   claim every column: Int { beam.falls_on(depth, column) == (first <= column <= last) }
 
   prove -depth <= first and last <= depth
-  prove (2 * first - 1) * beam.start.rows <= beam.start.columns * (2 * depth)
-  prove beam.end.columns * (2 * depth) <= (2 * last + 1) * beam.end.rows
   prove every ray: Ray {
     if beam.holds(ray) { first <= ray.column(depth) <= last }
   } by {
@@ -24,10 +22,7 @@ proof fn rounds_to_its_tiles(beam: Beam, depth: Int, first: Int, last: Int) {
   }
 
   prove beam.holds(Ray { columns: beam.start.columns, rows: beam.start.rows, leans_high: true })
-  prove first <= last
   prove every column in first..last + 1 { beam.falls_on(depth, column) } by {
-    prove beam.start.columns * (2 * depth) < (2 * column + 1) * beam.start.rows
-    prove (2 * column - 1) * beam.end.rows < beam.end.columns * (2 * depth)
     falls_between_edges(beam, depth, column)
   }
 }
@@ -47,10 +42,9 @@ proof fn falls_between_edges(beam: Beam, depth: Int, column: Int) {
       Ray { columns: beam.start.columns, rows: beam.start.rows, leans_high: true }
     }
 
-    sight.column_by_edge(ray, depth, column)
-    sight.column_by_edge(ray, depth, column + 1)
     prove beam.holds(ray) and ray.column(depth) == column
   } else {
+    // The beam starts after the tile or ends before it, and so does each of its rays.
     prove every ray: Ray { not (beam.holds(ray) and ray.column(depth) == column) } by {
       sight.slope_and_edge(ray, beam.start.columns, beam.start.rows, depth, column + 1)
       sight.slope_and_edge(ray, beam.end.columns, beam.end.rows, depth, column)
@@ -61,21 +55,9 @@ proof fn falls_between_edges(beam: Beam, depth: Int, column: Int) {
 pub proof fn Beam.center_is_part_of_tile(self, depth: Int, column: Int) {
   claim if @holds_center(depth, column) { @falls_on(depth, column) }
 
+  // A ray to the center is in the tile, whichever way it leans.
   if depth >= 1 {
     sight.hits_its_aim(depth, column, true)
     sight.hits_its_aim(depth, column, false)
-  }
-}
-
-proof fn orders_rays(a: Slope, b: Slope) {
-  claim every ray: Ray {
-    if a.is_below(b) {
-      if ray.is_below(a.columns, a.rows) { ray.is_below(b.columns, b.rows) }
-    } else {
-      if ray.is_below(b.columns, b.rows) { ray.is_below(a.columns, a.rows) }
-    }
-  } by {
-    sight.stays_below(ray, a.columns, a.rows, b.columns, b.rows)
-    sight.stays_below(ray, b.columns, b.rows, a.columns, a.rows)
   }
 }

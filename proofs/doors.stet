@@ -36,7 +36,6 @@ proof fn keeps_its_light(
 
   (depth, column) = (quadrant.depth_of(eye, tile), quadrant.column_of(eye, tile))
   if depth >= 1 {
-    prove depth * depth + column * column <= range * range
     prove every ray: Ray {
       if ray.column(depth) == column {
         ray.reaches(now, eye, quadrant, depth) == ray.reaches(was, eye, quadrant, depth)
@@ -47,11 +46,6 @@ proof fn keeps_its_light(
 
     hits_its_aim(depth, column, true)
     hits_its_aim(depth, column, false)
-    prove is_center_lit(now, eye, quadrant, depth, column)
-      == is_center_lit(was, eye, quadrant, depth, column)
-    prove if is_center_lit(was, eye, quadrant, depth, column) {
-      is_lit(was, eye, quadrant, depth, column)
-    }
   }
 }
 
@@ -75,17 +69,13 @@ proof fn keeps_its_path(
     row = depth - 1
     column = ray.column(row)
     moves_outward(ray, row, depth)
-    prove column * column <= ray.column(depth) * ray.column(depth)
-    prove row * row + column * column <= range * range
     keeps_its_path(was, now, door, eye, range, quadrant, ray, row)
     if ray.reaches(was, eye, quadrant, row) {
+      // The ray lights this tile, which is within range. So it isn't a door that's on the map.
       prove is_lit(was, eye, quadrant, row, column)
       if quadrant.depth_of(eye, door) == row and quadrant.column_of(eye, door) == column {
-        prove is_lit_in(was, eye, quadrant, door)
         prove not was.contains(door)
       }
-
-      prove quadrant.is_open(now, eye, row, column) == quadrant.is_open(was, eye, row, column)
     }
   }
 }

@@ -6,7 +6,6 @@ pub proof fn sight_is_mutual(grid: Grid, range: Int, a: Tile, b: Tile) {
   require grid.is_open_at(a.x, a.y), grid.is_open_at(b.x, b.y)
   claim is_visible(grid, a, range, b) == is_visible(grid, b, range, a)
 
-  prove is_within(grid, a, range, b) == is_within(grid, b, range, a)
   prove every quadrant: Quadrant {
     is_seen_in(grid, a, quadrant, b) == is_seen_in(grid, b, opposite(quadrant), a)
   } by {
@@ -57,11 +56,6 @@ proof fn ray_turns_around(grid: Grid, a: Tile, quadrant: Quadrant, b: Tile, lean
 
   prove every row in 1..depth { column + back.column(row) == out.column(depth - row) } by {
     retraces(depth, column, leans_high, row)
-  }
-
-  prove every row in 1..depth {
-    opposite(quadrant).is_open(grid, b, row, back.column(row))
-      == quadrant.is_open(grid, a, depth - row, out.column(depth - row))
   }
 }
 

@@ -42,8 +42,6 @@ pub proof fn empty_room_is_seen_whole(grid: Grid, range: Int, room: Room, eye: T
     } else {
       open_floor_lights_wall(grid, eye, quadrant, depth, column)
     }
-
-    prove is_seen_in(grid, eye, quadrant, tile)
   }
 }
 
@@ -64,12 +62,7 @@ proof fn open_floor_lights_center(
   claim is_center_lit(grid, eye, quadrant, depth, column)
 
   ray = Ray { columns: column, rows: depth, leans_high: column < 0 }
-  hits_its_aim(depth, column, column < 0)
-  prove every row in 1..depth { quadrant.is_open(grid, eye, row, ray.column(row)) } by {
-    moves_outward(ray, row, depth)
-  }
-
-  prove ray.reaches(grid, eye, quadrant, depth)
+  prove every row in 1..depth { quadrant.is_open(grid, eye, row, ray.column(row)) }
 }
 
 // A ray that's aimed just inside a wall tile's nearer edge stays out of that wall's column until it
@@ -91,7 +84,5 @@ proof fn open_floor_lights_wall(
   claim is_lit(grid, eye, quadrant, depth, column)
 
   ray = Ray { columns: 2 * column - column.sign(), rows: 2 * depth, leans_high: column > 0 }
-  prove ray.column(depth) == column
   prove every row in 1..depth { min(column + 1, 0) <= ray.column(row) <= max(column - 1, 0) }
-  prove ray.reaches(grid, eye, quadrant, depth)
 }

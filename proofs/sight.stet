@@ -8,14 +8,6 @@ pub proof fn column_by_edge(ray: Ray, depth: Int, column: Int) {
   claim (ray.column(depth) < column) == ray.is_below(2 * column - 1, 2 * depth)
 }
 
-// A ray that's below one slope is below any higher one.
-pub proof fn stays_below(ray: Ray, columns: Int, rows: Int, higher_columns: Int, higher_rows: Int) {
-  require rows > 0, higher_rows > 0
-  claim if columns * higher_rows <= higher_columns * rows and ray.is_below(columns, rows) {
-    ray.is_below(higher_columns, higher_rows)
-  }
-}
-
 // A ray that's aimed at a tile's center is in that tile.
 pub proof fn hits_its_aim(depth: Int, column: Int, leans_high: Bool) {
   require depth >= 1
@@ -32,10 +24,6 @@ pub proof fn slope_and_edge(ray: Ray, columns: Int, rows: Int, depth: Int, colum
   claim if (2 * column - 1) * rows <= columns * (2 * depth) and ray.column(depth) < column {
     ray.is_below(columns, rows)
   }
-
-  column_by_edge(ray, depth, column)
-  stays_below(ray, columns, rows, 2 * column - 1, 2 * depth)
-  stays_below(ray, 2 * column - 1, 2 * depth, columns, rows)
 }
 
 // A ray never turns back toward the middle of its quadrant.
