@@ -75,7 +75,9 @@ spec fn ViewChange.is_exact(self, was: Dungeon, now: Dungeon) -> Bool {
 
 // Whether there's one exact report for each view that changed, and none for any other.
 spec fn reports_all(changes: [ViewChange], was: Dungeon, now: Dungeon) -> Bool {
-  (every change in changes { change.is_exact(was, now) and not change.is_empty() })
+  (every change in changes {
+    change.is_exact(was, now) and change.entered.size + change.left.size > 0
+  })
     and (every j in 0..changes.size {
       every i in 0..j { changes[i].character != changes[j].character }
     })
