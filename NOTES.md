@@ -14,3 +14,15 @@
 5. **The engine's picture never drifts.** Each report holds just the tiles that entered or left each
    view.
 6. **A refused call changes nothing,** and no argument can crash the game.
+
+## Other rules
+- Any tile can be a door. Opening one that's open, or closing one that's closed, reports nothing.
+- A move can go to any open tile, however far, and several characters can share a tile.
+- She always sees her own tile. Beyond the map's edge everything blocks, and nothing is reported.
+- An open doorway is floor. At a glancing angle she may see a closed door but not the open doorway,
+  which is then reported as having left her view. Showing it would let her see a goblin there who
+  couldn't see her.
+- A door that stays in view isn't reported, though it has opened or closed.
+- Characters are reported in the order that they were added, except that a removal moves the last
+  one into the gap.
+- Each side of the map is 1 to 2^29 tiles, and the range is 0 to 2^31 - 1.

@@ -1,2 +1,75 @@
 # sightlines
-A library for a C++ dungeon game that works out what each character can see.
+A library for a C++ dungeon game. It works out what each character can see, by symmetric
+shadowcasting with exact fractions, and reports the tiles that enter or leave each view when someone
+steps or a door moves.
+
+## Try it
+This builds the library into out/, and runs a demo that generates a dungeon and prints views as text.
+The demo's arguments are a seed and a sight range.
+
+```sh
+stet release sightlines.stet --lib c -o out
+c++ -std=c++17 -O2 -Iout hosts/cpp/demo.cpp out/libsightlines.a -pthread -o out/demo
+out/demo 1 12
+```
+
+## Use it
+Compile with `-Iout -Ihosts/cpp`, and link out/libsightlines.a.
+
+```cpp
+#include <iostream>
+#include "sightlines.hpp"
+
+int main() {
+  // A corridor of 5 by 1 tiles with a closed door in the middle, and a sight range of 8.
+  sightlines::Dungeon dungeon(5, 1, {0, 0, 1, 0, 0}, 8);
+  const sightlines::Id hero = 1, goblin = 2;
+  dungeon.add(hero, {0, 0});
+  dungeon.add(goblin, {4, 0});
+
+  for (const auto &change : dungeon.open_door({2, 0})) {
+    std::cout << change.character << " sees " << change.entered.size() << " more tiles\n";
+  }
+  for (auto id : dungeon.in_sight_of(hero)) std::cout << "She sees " << id << ", and it sees her\n";
+}
+```
+
+| Call | Returns |
+|-|-|
+| `add(id, tile)`, `move(id, tile)`, `remove(id)` | The tiles that `entered` and `left` that character's view |
+| `open_door(tile)`, `close_door(tile)`, `set_door(tile, is_open)` | The same for each character whose view changed |
+| `view(id)`, `sees_tile(id, tile)` | The tiles that she sees, or whether she sees one |
+| `in_sight_of(id)`, `sees(id, other)` | The others that she sees, who also see her, or whether she sees one |
+
+A call throws `sightlines::Refused`, and changes nothing, if it has a bad size, range, id or tile, or
+would leave someone inside a wall or a closed door. Running out of memory ends the process. Threads
+can share a Dungeon only while all of them just read it.
+
+## How sight works
+- The range is a circle: dx² + dy² ≤ range².
+- An open tile is seen if a straight line reaches its center, and a blocking tile if a line reaches
+  any of it. Characters don't block sight.
+- A blocking tile casts the shadow of the diamond inside it. So **sight passes through a diagonal
+  crack,** in both directions. To seal one, fill either of the open tiles beside it.
+- A line may graze walls on one side, but not on both.
+- A step recomputes only that character's view. A door recomputes only the views whose light falls on
+  it, even if that's too little for them to see it.
+
+With 50 characters in rooms and a range of 12, a step takes about 5 µs and a door about 10 µs. Time
+grows with what's in view, so a step that sees a million tiles takes about 14 ms. hosts/cpp/bench.cpp
+measures these.
+
+## What's proved
+For every map, range and series of calls:
+- If one character sees another, that one sees her.
+- After every step and door, each view holds exactly the tiles that are visible on the map as it is
+  now, by the rule of straight lines in sight.stet. So it's what a fresh calculation would give.
+- In an empty rectangular room, she sees all of its walls, corners and floor that are within range.
+- A report holds exactly the tiles that entered and left. A door gives one for each view that
+  changed, and for no other.
+- A valid call is never refused, a refused one changes nothing, and no call can overflow or index out
+  of range.
+
+These are only tested: that lists of tiles go row by row with no repeats, which reason a refusal
+gives, that a door skips the views that it needn't recompute, and all of the C++, including the
+wrapper sightlines.hpp. The tests also compare casts with a separate ray tracer.
