@@ -69,7 +69,8 @@ For every map, range and series of calls:
   changed, and for no other.
 - A valid call is never refused, a refused one changes nothing, and no call can overflow or index out
   of range.
+- A door recomputes only the views whose light falls on it, a step recomputes one, and a question none.
 
 These are only tested: that lists of tiles go row by row with no repeats, which reason a refusal
-gives, that a door skips the views that it needn't recompute, and all of the C++, including the
-wrapper sightlines.hpp. The tests also compare casts with a separate ray tracer.
+gives, and all of the C++, including the wrapper sightlines.hpp. The tests also compare casts with a
+separate ray tracer.

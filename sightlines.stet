@@ -45,6 +45,10 @@ pub type Dungeon { grid: Grid, range: Range, characters: Map<Id, Character> }
   claim every method { @range == old @range }
   claim every method except [set_door] { identical(@grid, old @grid) }
 
+  // A step works out one view, and a question or a removal only reads those that are stored.
+  claim every method except [set_door] { shadowcast.cast.calls.size <= 1 }
+  claim every method except [add, move, set_door] { shadowcast.cast never called }
+
 spec fn Dungeon.position_of(self, id: Id) -> Tile? { @characters.get(id)?.position }
 
 // What a character should see. This goes by the map as it is now, and not by her stored view.
@@ -166,6 +170,14 @@ export fn Dungeon.set_door(edit self, door: Tile, is_open: Bool) -> List<ViewCha
 
   claim every id: Id { @position_of(id) == (old self).position_of(id) }
   claim if succeeds { reports_all(result, old self, self) }
+
+  // Only the views whose light falls on the door are worked out again.
+  claim before shadowcast.cast(_, eye, _) {
+    (old @grid).is_open(door) != is_open and sight.is_exposed(old @grid, eye, old @range, door)
+  }
+
+  claim shadowcast.cast.calls.size
+    <= (old @characters).values().count(character => character.view.depends_on(door))
 
   if not @grid.contains(door) { fail :off_map }
   if @grid.is_open(door) == is_open { return [] }
