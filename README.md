@@ -55,9 +55,14 @@ can share a Dungeon only while all of them just read it.
 - A step recomputes only that character's view. A door recomputes only the views whose light falls on
   it, even if that's too little for them to see it.
 
-With 50 characters in rooms and a range of 12, a step takes about 5 µs and a door about 10 µs. Time
-grows with what's in view, so a step that sees a million tiles takes about 14 ms. hosts/cpp/bench.cpp
-measures these.
+With 50 characters in rooms and a range of 12, a step takes about 5 µs and a door about 10 µs.
+
+A view's time and memory grow with **the smallest rectangle around it,** however few of that
+rectangle's tiles she sees. A step that sees a million tiles of open field takes about 14 ms. So does
+one onto the crossing of two corridors that span a map of 4001 by 4001. There she sees only 24,000
+tiles, but her view takes 16 MB. In one such corridor she sees 12,000, and a step takes 0.2 ms. A
+short range keeps the rectangle small. A door also has to check every character's view for light on
+it, so among 10,000 it takes about 0.2 ms. hosts/cpp/bench.cpp measures these times.
 
 ## What's proved
 For every map, range and series of calls:
@@ -70,6 +75,8 @@ For every map, range and series of calls:
 - A valid call is never refused, a refused one changes nothing, and no call can overflow or index out
   of range.
 - A door recomputes only the views whose light falls on it, a step recomputes one, and a question none.
+- A cast stops at the range, or once walls have blocked all its light. A view's rectangle is no larger
+  than it has to be.
 
 These are only tested: that lists of tiles go row by row with no repeats, which reason a refusal
 gives, and all of the C++, including the wrapper sightlines.hpp. The tests also compare casts with a

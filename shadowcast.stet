@@ -72,6 +72,10 @@ fn Sweep.run(self, edit light: Light) {
     light.falls_on(tile) == ((old light).falls_on(tile) or @exposes(tile))
   }
 
+  // It stops at the range, or as soon as walls have blocked all the light, however large the map
+  // is.
+  claim before Sweep.light_row(_, depth, beams, _) { depth <= @range and beams.size > 0 }
+
   var beams: List<Beam> = [Beam.whole_quadrant()], next = List<Beam>()
   last_depth = min(@range, max(@grid.width, @grid.height) - 1)
   for depth in 1..last_depth + 1 {

@@ -108,3 +108,15 @@ test "a cast shows what tracing rays does, on every map of 4 by 3 tiles" {
     expect Set.of(cast(picture.grid(), eye, 9).seen) == Set.of(plain.view(picture, eye, 9))
   }
 }
+
+// Beams that overlapped would show the same tiles, but light them over and over.
+test "a cast lights each tile once, or twice on a diagonal" (seed: u32) {
+  picture = Picture.random(seed)
+  eye = picture.tiles()[Int(seed) % picture.marks.size]
+  light = cast(picture.grid(), eye, 99)
+  lit = light.seen + light.grazed
+  for tile in lit {
+    is_diagonal = (tile.x - eye.x).abs() == (tile.y - eye.y).abs()
+    expect lit.count(other => other == tile) <= if is_diagonal { 2 } else { 1 }
+  }
+}

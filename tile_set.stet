@@ -1,5 +1,6 @@
 // A set of tiles, kept as a flag for each tile of the smallest rectangle that holds them. So its
-// cost follows what a character can see, and not the map's size or the sight range.
+// time and memory grow with that rectangle's area, even if few of its tiles are in the set, as
+// where two long corridors cross.
 
 import ./grid { Tile, max_side }
 
@@ -22,6 +23,16 @@ pub fn TileSet.empty() -> TileSet {
 pub fn TileSet.of(tiles: [Tile]) -> TileSet {
   proved require every tile in tiles { 0 <= tile.x < max_side and 0 <= tile.y < max_side }
   claim every tile: Tile { result.has(tile) == tiles.has(tile) }
+
+  // The rectangle is no larger than it has to be.
+  claim if tiles.is_empty() {
+    result.flags.is_empty()
+  } else {
+    (any tile in tiles { tile.x == result.left })
+      and (any tile in tiles { tile.x == result.left + result.width - 1 })
+      and (any tile in tiles { tile.y == result.top })
+      and (any tile in tiles { tile.y == result.top + result.height - 1 })
+  }
 
   first = tiles.first() else return TileSet.empty()
   var left = first.x, right = first.x, top = first.y, bottom = first.y

@@ -44,9 +44,28 @@ static Level opened_up(Level level) {
   return level;
 }
 
+// She stands in the middle of a corridor that runs right across the map. If another crosses it there,
+// she sees only twice as many tiles, but the rectangle around them is the whole map.
+static void measure_corridor(const char *name, bool is_crossed) {
+  constexpr int side = 4001, middle = side / 2;
+  std::vector<std::uint8_t> blocking(side * side, 1);
+  for (int i = 0; i < side; i++) {
+    blocking[middle * side + i] = 0;
+    if (is_crossed) blocking[i * side + middle] = 0;
+  }
+
+  Dungeon dungeon(side, side, blocking, side);
+  const std::size_t seen = dungeon.add(0, {middle, middle}).entered.size();
+  // A move works out the view afresh, even if it's to the same tile.
+  const double step = microseconds_each(20, [&](int) { dungeon.move(0, {middle, middle}); });
+  std::printf("%-6s %4d x %-4d %5zu tiles in view:          %9.1f us a step\n", name, side, side, seen, step);
+}
+
 int main() {
   measure("rooms", Level(81, 41, 1), 50, 12, 200'000);
   measure("rooms", Level(1001, 1001, 1), 10'000, 2000, 50'000);
   measure("field", opened_up(Level(201, 201, 1)), 200, 30, 10'000);
   measure("field", opened_up(Level(1001, 1001, 1)), 4, 2000, 50);
+  measure_corridor("hall", false);
+  measure_corridor("cross", true);
 }
