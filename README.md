@@ -72,12 +72,12 @@ For every map, range and series of calls:
 - In an empty rectangular room, she sees all of its walls, corners and floor that are within range.
 - A report holds exactly the tiles that entered and left. A door gives one for each view that
   changed, and for no other.
+- Every list of tiles goes row by row, with no tile twice.
 - A valid call is never refused, a refused one changes nothing, and no call can overflow or index out
   of range.
 - A door recomputes only the views whose light falls on it, a step recomputes one, and a question none.
 - A cast stops at the range, or once walls have blocked all its light. A view's rectangle is no larger
   than it has to be.
 
-These are only tested: that lists of tiles go row by row with no repeats, which reason a refusal
-gives, and all of the C++, including the wrapper sightlines.hpp. The tests also compare casts with a
-separate ray tracer.
+These are only tested: which reason a refusal gives, and all of the C++, including the wrapper
+sightlines.hpp. The tests also compare casts with a separate ray tracer.

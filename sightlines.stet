@@ -10,6 +10,7 @@ part proofs/sightlines
 import ./grid { Grid }
 import ./shadowcast { Range }
 import ./sight
+import ./tile_set { is_row_by_row }
 import ./view { View }
 
 pub type Tile = grid.Tile
@@ -77,6 +78,8 @@ spec fn ViewChange.is_exact(self, was: Dungeon, now: Dungeon) -> Bool {
   }
 }
 
+spec fn ViewChange.is_in_order(self) -> Bool { is_row_by_row(@entered) and is_row_by_row(@left) }
+
 // Whether there's one exact report for each view that changed, and none for any other.
 spec fn reports_all(changes: [ViewChange], was: Dungeon, now: Dungeon) -> Bool {
   (every change in changes {
@@ -119,6 +122,8 @@ export fn Dungeon.add(edit self, id: Id, position: Tile) -> ViewChange fails Pro
       and result.is_exact(old self, self)
   }
 
+  claim if succeeds { result.is_in_order() }
+
   if @characters.has(id) { fail :id_in_use }
   check_standing_room(@grid, position)
 
@@ -139,6 +144,8 @@ export fn Dungeon.move(edit self, id: Id, position: Tile) -> ViewChange fails Pr
       and result.is_exact(old self, self)
   }
 
+  claim if succeeds { result.is_in_order() }
+
   edit character = @characters.get(id) else fail :unknown_character
   check_standing_room(@grid, position)
 
@@ -153,6 +160,8 @@ export fn Dungeon.remove(edit self, id: Id) -> ViewChange fails Problem {
   claim if succeeds {
     @has_placed(old self, id, none) and result.character == id and result.is_exact(old self, self)
   }
+
+  claim if succeeds { result.is_in_order() }
 
   character = @characters.swap_remove(id) else fail :unknown_character
   ViewChange { character: id, entered: [], left: character.view.seen.list() }
@@ -170,6 +179,9 @@ export fn Dungeon.set_door(edit self, door: Tile, is_open: Bool) -> List<ViewCha
 
   claim every id: Id { @position_of(id) == (old self).position_of(id) }
   claim if succeeds { reports_all(result, old self, self) }
+  claim if succeeds {
+    every change in result { change.is_in_order() }
+  }
 
   // Only the views whose light falls on the door are worked out again.
   claim before shadowcast.cast(_, eye, _) {
@@ -201,6 +213,8 @@ export fn Dungeon.view(self, id: Id) -> List<Tile> fails Problem {
   claim if succeeds {
     every tile: Tile { result.has(tile) == @is_visible(id, tile) }
   }
+
+  claim if succeeds { is_row_by_row(result) }
 
   @character(id).view.seen.list()
 }
@@ -280,6 +294,7 @@ fn refresh_views(
 
   claim every _, character in characters { character.view.is_fresh(map, character.position, range) }
   claim lists_changes(result, old characters, characters)
+  claim every change in result { change.is_in_order() }
 
   var changes = List<ViewChange>()
   for id, edit character in characters {
@@ -313,7 +328,7 @@ fn Character.look(edit self, id: Id, map: Grid, range: Range) -> ViewChange {
   claim @position == old @position
     and @view.is_fresh(map, @position, range)
     and result.character == id
-  claim result.leads(old @view, @view)
+  claim result.leads(old @view, @view) and result.is_in_order()
   claim if result.is_empty() { looks_the_same(old @view, @view) }
 
   before = replace(edit @view, View(map, @position, range)).seen

@@ -66,9 +66,19 @@ pub fn TileSet.has(self, tile: Tile) -> Bool {
     and @flags[(tile.y - @top) * @width + (tile.x - @left)]
 }
 
+// Whether a list goes row by row, and from west to east in each row, with no tile twice.
+pub spec fn is_row_by_row(tiles: [Tile]) -> Bool {
+  opaque
+
+  every j in 0..tiles.size {
+    every i in 0..j { (tiles[i].y, tiles[i].x) < (tiles[j].y, tiles[j].x) }
+  }
+}
+
 // The tiles that are in this set and not in `other`, row by row.
 pub fn TileSet.without(self, other: TileSet) -> List<Tile> {
   claim every tile: Tile { result.has(tile) == (@has(tile) and not other.has(tile)) }
+  claim is_row_by_row(result)
 
   var tiles = List<Tile>()
   for y in @top..@top + @height {
@@ -76,6 +86,8 @@ pub fn TileSet.without(self, other: TileSet) -> List<Tile> {
       invariant every tile: Tile {
         tiles.has(tile) == ((tile.y, tile.x) < (y, x) and @has(tile) and not other.has(tile))
       }
+
+      invariant is_row_by_row(tiles)
 
       tile = Tile { x, y }
       if @has(tile) and not other.has(tile) { tiles.push(tile) }
@@ -88,6 +100,7 @@ pub fn TileSet.without(self, other: TileSet) -> List<Tile> {
 // All the tiles, row by row.
 pub fn TileSet.list(self) -> List<Tile> {
   claim every tile: Tile { result.has(tile) == @has(tile) }
+  claim is_row_by_row(result)
 
   @without(TileSet.empty())
 }
