@@ -73,6 +73,8 @@ For every map, range and series of calls:
 - A report holds exactly the tiles that entered and left. A door gives one for each view that
   changed, and for no other.
 - Every list of tiles goes row by row, with no tile twice.
+- A door's reports and `in_sight_of` name each character at most once. They go in the order that the
+  characters were added, except that a removal moves the last one into the gap.
 - A valid call is never refused, a refused one changes nothing, and no call can overflow or index out
   of range.
 - A door recomputes only the views whose light falls on it, a step recomputes one, and a question none.

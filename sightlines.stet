@@ -45,12 +45,16 @@ pub type Dungeon { grid: Grid, range: Range, characters: Map<Id, Character> }
 
   claim every method { @range == old @range }
   claim every method except [set_door] { identical(@grid, old @grid) }
+  claim every method except [add, remove] { @roster() == (old self).roster() }
 
   // A step works out one view, and a question or a removal only reads those that are stored.
   claim every method except [set_door] { shadowcast.cast.calls.size <= 1 }
   claim every method except [add, move, set_door] { shadowcast.cast never called }
 
 spec fn Dungeon.position_of(self, id: Id) -> Tile? { @characters.get(id)?.position }
+
+// Everyone's ids, in the order that they're reported in.
+spec fn Dungeon.roster(self) -> [Id] { @characters.keys() }
 
 // What a character should see. This goes by the map as it is now, and not by her stored view.
 spec fn Dungeon.is_visible(self, id: Id, tile: Tile) -> Bool {
@@ -79,6 +83,19 @@ spec fn ViewChange.is_exact(self, was: Dungeon, now: Dungeon) -> Bool {
 }
 
 spec fn ViewChange.is_in_order(self) -> Bool { is_row_by_row(@entered) and is_row_by_row(@left) }
+
+// Whether reports are in the same order as their characters are in a roster.
+spec fn follow_roster(changes: [ViewChange], roster: [Id]) -> Bool {
+  opaque
+
+  every j in 0..changes.size {
+    every i in 0..j {
+      place_in(roster, changes[i].character) < place_in(roster, changes[j].character)
+    }
+  }
+}
+
+spec fn place_in(roster: [Id], id: Id) -> Int { roster.find(id) else roster.size }
 
 // Whether there's one exact report for each view that changed, and none for any other.
 spec fn reports_all(changes: [ViewChange], was: Dungeon, now: Dungeon) -> Bool {
@@ -124,6 +141,9 @@ export fn Dungeon.add(edit self, id: Id, position: Tile) -> ViewChange fails Pro
 
   claim if succeeds { result.is_in_order() }
 
+  // She comes last.
+  claim if succeeds { @roster() == (old self).roster() + [id] }
+
   if @characters.has(id) { fail :id_in_use }
   check_standing_room(@grid, position)
 
@@ -163,6 +183,14 @@ export fn Dungeon.remove(edit self, id: Id) -> ViewChange fails Problem {
 
   claim if succeeds { result.is_in_order() }
 
+  // The last one moves into the gap, and the rest keep their places.
+  spec was = (old self).roster()
+  claim if succeeds {
+    @roster().size == was.size - 1 and every at, other in @roster() {
+      other == if was[at] == id { was[was.size - 1] } else { was[at] }
+    }
+  }
+
   character = @characters.swap_remove(id) else fail :unknown_character
   ViewChange { character: id, entered: [], left: character.view.seen.list() }
 }
@@ -182,6 +210,8 @@ export fn Dungeon.set_door(edit self, door: Tile, is_open: Bool) -> List<ViewCha
   claim if succeeds {
     every change in result { change.is_in_order() }
   }
+
+  claim if succeeds { follow_roster(result, @roster()) }
 
   // Only the views whose light falls on the door are worked out again.
   claim before shadowcast.cast(_, eye, _) {
@@ -255,10 +285,25 @@ export fn Dungeon.in_sight_of(self, id: Id) -> List<Id> fails Problem {
     }
   }
 
+  // Each is listed once, in the roster's order.
+  claim if succeeds { result.all_distinct(other => other) }
+  claim if succeeds {
+    result == @roster().filter(other => other != id and @has_in_view(id, other))
+  }
+
   proof @sight_is_mutual()
   viewer = @character(id)
   var ids = List<Id>()
+  spec var done = 0
   for other, character in @characters {
+    invariant done == @characters.size - _rest.size()
+    invariant ids == @roster()[..done].filter(each => each != id and @has_in_view(id, each))
+
+    prove other == @roster()[done]
+    prove @roster()[..done + 1] == @roster()[..done] + [other]
+    prove @position_of(other) == character.position
+    prove viewer.view.seen.has(character.position) == @has_in_view(id, other)
+    spec done += 1
     if other != id and viewer.view.seen.has(character.position) { ids.push(other) }
   }
 
@@ -295,6 +340,8 @@ fn refresh_views(
   claim every _, character in characters { character.view.is_fresh(map, character.position, range) }
   claim lists_changes(result, old characters, characters)
   claim every change in result { change.is_in_order() }
+
+  claim characters.keys() == (old characters).keys() and follow_roster(result, characters.keys())
 
   var changes = List<ViewChange>()
   for id, edit character in characters {

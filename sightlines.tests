@@ -112,6 +112,34 @@ test "a door can't close on a character, or be off the map" {
   expect dungeon == before
 }
 
+// Adds characters to the west of a door, with ids that are in no order of their own.
+fn crowd_at_a_door() -> Dungeon {
+  var dungeon = Dungeon.new(7, 1, [0, 0, 0, 0, 0, 1, 0], 99)
+  for x, id in [30, 10, 50, 20, 40] { _ = dungeon.add(id, at(4 - x, 0)) }
+  dungeon
+}
+
+fn open_and_list(edit dungeon: Dungeon) -> List<Id> {
+  dungeon.set_door(at(5, 0), true).map(change => change.character)
+}
+
+test "characters are reported in the order that they were added, wherever they move" {
+  var dungeon = crowd_at_a_door()
+  _ = dungeon.move(30, at(0, 0))
+  expect dungeon.in_sight_of(50) == [30, 10, 20, 40]
+  expect open_and_list(edit dungeon) == [30, 10, 50, 20, 40]
+}
+
+test "a removal moves the last character into the gap, and one who returns comes last" {
+  var dungeon = crowd_at_a_door()
+  _ = dungeon.remove(10)
+  expect dungeon.in_sight_of(50) == [30, 40, 20]
+
+  _ = dungeon.add(10, at(3, 0))
+  expect dungeon.in_sight_of(50) == [30, 40, 20, 10]
+  expect open_and_list(edit dungeon) == [30, 40, 50, 20, 10]
+}
+
 type Few = Int where 0 <= it < 4
 type Step = add(Few, u8) | move(Few, u8) | remove(Few) | door(u8, Bool)
 
