@@ -26,3 +26,5 @@
 - Characters are reported in the order that they were added, except that a removal moves the last
   one into the gap.
 - Each side of the map is 1 to 2^29 tiles, and the range is 0 to 2^31 - 1.
+- A call with two faults is refused for the earlier argument: the id before the tile, and the map's
+  size before the range.

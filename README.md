@@ -75,11 +75,11 @@ For every map, range and series of calls:
 - Every list of tiles goes row by row, with no tile twice.
 - A door's reports and `in_sight_of` name each character at most once. They go in the order that the
   characters were added, except that a removal moves the last one into the gap.
-- A valid call is never refused, a refused one changes nothing, and no call can overflow or index out
-  of range.
+- A valid call is never refused, and a refused one gives the right reason and changes nothing.
+- No call can overflow or index out of range.
 - A door recomputes only the views whose light falls on it, a step recomputes one, and a question none.
 - A cast stops at the range, or once walls have blocked all its light. A view's rectangle is no larger
   than it has to be.
 
-These are only tested: which reason a refusal gives, and all of the C++, including the wrapper
-sightlines.hpp. The tests also compare casts with a separate ray tracer.
+These are only tested: all of the C++, including the wrapper sightlines.hpp. The tests also compare
+casts with a separate ray tracer.

@@ -65,6 +65,10 @@ spec fn Dungeon.has_in_view(self, viewer: Id, target: Id) -> Bool {
   @position_of(target) is some(tile) and @is_visible(viewer, tile)
 }
 
+spec fn Dungeon.is_on_map(self, tile: Tile) -> Bool {
+  0 <= tile.x < @grid.width and 0 <= tile.y < @grid.height
+}
+
 // Whether a character is now at `position`, and everyone else is where they were.
 spec fn Dungeon.has_placed(self, was: Dungeon, id: Id, position: Tile?) -> Bool {
   every other: Id {
@@ -115,7 +119,15 @@ spec fn reports_all(changes: [ViewChange], was: Dungeon, now: Dungeon) -> Bool {
 // as far as `range`, measured in a straight line between the centers of tiles.
 export fn Dungeon.new(width: Int, height: Int, blocking: [u8], range: Int) -> Dungeon
     fails Problem {
-  claim succeeds == (Grid.of(width, height, blocking) is not none and 0 <= range < 1 << 31)
+  spec fits = 1 <= width <= 1 << 29 and 1 <= height <= 1 << 29 and blocking.size == width * height
+  claim if not fits {
+    fails :bad_size
+  } else if not (0 <= range < 1 << 31) {
+    fails :bad_range
+  } else {
+    succeeds
+  }
+
   claim if succeeds {
     Grid.of(width, height, blocking) == result.grid
       and result.range == range
@@ -131,7 +143,16 @@ export fn Dungeon.new(width: Int, height: Int, blocking: [u8], range: Int) -> Du
 
 // Puts a new character on an open tile. Her whole view is reported as having entered.
 export fn Dungeon.add(edit self, id: Id, position: Tile) -> ViewChange fails Problem {
-  claim succeeds == (not (old @characters).has(id) and @grid.is_open(position))
+  claim if (old @characters).has(id) {
+    fails :id_in_use
+  } else if not @is_on_map(position) {
+    fails :off_map
+  } else if not @grid.is_open(position) {
+    fails :blocked
+  } else {
+    succeeds
+  }
+
   claim if fails { identical(self, old self) }
   claim if succeeds {
     @has_placed(old self, id, position)
@@ -156,7 +177,16 @@ export fn Dungeon.add(edit self, id: Id, position: Tile) -> ViewChange fails Pro
 // Moves a character to any open tile, near or far. Characters don't block sight, so no other view
 // changes.
 export fn Dungeon.move(edit self, id: Id, position: Tile) -> ViewChange fails Problem {
-  claim succeeds == ((old @characters).has(id) and @grid.is_open(position))
+  claim if not (old @characters).has(id) {
+    fails :unknown_character
+  } else if not @is_on_map(position) {
+    fails :off_map
+  } else if not @grid.is_open(position) {
+    fails :blocked
+  } else {
+    succeeds
+  }
+
   claim if fails { identical(self, old self) }
   claim if succeeds {
     @has_placed(old self, id, position)
@@ -175,7 +205,7 @@ export fn Dungeon.move(edit self, id: Id, position: Tile) -> ViewChange fails Pr
 
 // Takes a character off the map. Her whole view is reported as having left.
 export fn Dungeon.remove(edit self, id: Id) -> ViewChange fails Problem {
-  claim succeeds == (old @characters).has(id)
+  claim if (old @characters).has(id) { succeeds } else { fails :unknown_character }
   claim if fails { identical(self, old self) }
   claim if succeeds {
     @has_placed(old self, id, none) and result.character == id and result.is_exact(old self, self)
@@ -199,7 +229,14 @@ export fn Dungeon.remove(edit self, id: Id) -> ViewChange fails Problem {
 // now different. A door can't close on a character.
 export fn Dungeon.set_door(edit self, door: Tile, is_open: Bool) -> List<ViewChange> fails Problem {
   spec is_occupied = any _, character in old @characters { character.position == door }
-  claim succeeds == (@grid.contains(door) and (is_open or not is_occupied))
+  claim if not @is_on_map(door) {
+    fails :off_map
+  } else if is_occupied and not is_open {
+    fails :occupied
+  } else {
+    succeeds
+  }
+
   claim if fails { identical(self, old self) }
   claim if succeeds {
     @grid.is_open(door) == is_open and @grid.matches_except(old @grid, door)
@@ -239,7 +276,7 @@ export fn Dungeon.set_door(edit self, door: Tile, is_open: Bool) -> List<ViewCha
 
 // The tiles that a character sees, row by row.
 export fn Dungeon.view(self, id: Id) -> List<Tile> fails Problem {
-  claim succeeds == @characters.has(id)
+  claim if @characters.has(id) { succeeds } else { fails :unknown_character }
   claim if succeeds {
     every tile: Tile { result.has(tile) == @is_visible(id, tile) }
   }
@@ -251,7 +288,7 @@ export fn Dungeon.view(self, id: Id) -> List<Tile> fails Problem {
 
 // Whether a character sees a tile. Nobody sees one that's off the map.
 export fn Dungeon.sees_tile(self, id: Id, tile: Tile) -> Bool fails Problem {
-  claim succeeds == @characters.has(id)
+  claim if @characters.has(id) { succeeds } else { fails :unknown_character }
   claim if succeeds { result == @is_visible(id, tile) }
 
   @character(id).view.seen.has(tile)
@@ -259,7 +296,12 @@ export fn Dungeon.sees_tile(self, id: Id, tile: Tile) -> Bool fails Problem {
 
 // Whether one character sees another. The answer is the same with the two swapped.
 export fn Dungeon.sees(self, viewer: Id, target: Id) -> Bool fails Problem {
-  claim succeeds == (@characters.has(viewer) and @characters.has(target))
+  claim if @characters.has(viewer) and @characters.has(target) {
+    succeeds
+  } else {
+    fails :unknown_character
+  }
+
   claim if succeeds { result == @has_in_view(viewer, target) }
 
   // **No unfair ambush.**
@@ -271,7 +313,7 @@ export fn Dungeon.sees(self, viewer: Id, target: Id) -> Bool fails Problem {
 
 // The other characters that this one sees, who are also just those that see her.
 export fn Dungeon.in_sight_of(self, id: Id) -> List<Id> fails Problem {
-  claim succeeds == @characters.has(id)
+  claim if @characters.has(id) { succeeds } else { fails :unknown_character }
   claim if succeeds {
     every other: Id {
       result.has(other) == (other != id and @has_in_view(id, other))
