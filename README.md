@@ -70,6 +70,7 @@ For every map, range and series of calls:
 - After every step and door, each view holds exactly the tiles that are visible on the map as it is
   now, by the rule of straight lines in sight.stet. So it's what a fresh calculation would give.
 - In an empty rectangular room, she sees all of its walls, corners and floor that are within range.
+- From inside a room whose walls and corners all block, she sees nothing beyond them.
 - A report holds exactly the tiles that entered and left. A door gives one for each view that
   changed, and for no other.
 - Every list of tiles goes row by row, with no tile twice.

@@ -92,6 +92,26 @@ test "all of an empty room is seen from anywhere in it" {
 }
 
 // **No seeing through walls.**
+test "nothing is seen beyond a sealed room's walls, but a missing corner is a crack" {
+  map = """
+    .......
+    .#####.
+    .#.@.#.
+    .#####.
+    .......
+    """
+
+  expect view_of(map) == """
+    ???????
+    ?#####?
+    ?#.@.#?
+    ?#####?
+    ???????
+    """
+
+  expect view_of("###.\n#@#.\n##..\n....").ends_with(".")
+}
+
 test "a cast shows what tracing rays does" (seed: u32, range: u8) {
   picture = Picture.random(seed)
   grid = picture.grid()

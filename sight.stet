@@ -1,7 +1,7 @@
 // What it means for a tile to be visible, in terms of straight rays. Claims use this, and none of
 // it runs.
 
-part proofs/sight, proofs/fairness, proofs/doors, proofs/rooms
+part proofs/sight, proofs/fairness, proofs/doors, proofs/rooms, proofs/walls
 
 import ./grid { Grid, Tile }
 
