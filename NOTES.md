@@ -10,7 +10,7 @@
 2. **No stale view.** After any step or door, every view is what a fresh calculation would give.
 3. **No gaps in the walls.** In an empty room, she sees every wall of it that's within range.
 4. **No seeing through walls.** She sees a tile exactly when it's within range and a straight line
-   reaches it.
+   reaches its center, or if it blocks, the diamond inside it. She sees nothing outside a sealed room.
 5. **The engine's picture never drifts.** Each report holds just the tiles that entered or left each
    view.
 6. **A refused call changes nothing,** and no argument can crash the game.

@@ -47,10 +47,12 @@ can share a Dungeon only while all of them just read it.
 
 ## How sight works
 - The range is a circle: dx² + dy² ≤ range².
-- An open tile is seen if a straight line reaches its center, and a blocking tile if a line reaches
-  any of it. Characters don't block sight.
-- A blocking tile casts the shadow of the diamond inside it. So **sight passes through a diagonal
-  crack,** in both directions. To seal one, fill either of the open tiles beside it.
+- A blocking tile acts as the diamond inside it, whose points are the middles of its sides. Only that
+  diamond stops a line. Characters don't block sight.
+- An open tile is seen if a straight line from the center of her tile reaches its center, and a
+  blocking tile if such a line gets into its diamond. Reaching just a corner of its square isn't enough.
+- **Sight passes through a diagonal crack,** in both directions. To seal one, fill either of the open
+  tiles beside it.
 - A line may graze walls on one side, but not on both.
 - A step recomputes only that character's view. A door recomputes only the views whose light falls on
   it, even if that's too little for them to see it.

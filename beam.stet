@@ -29,7 +29,7 @@ pub spec fn Beam.holds(self, ray: Ray) -> Bool {
   not ray.is_below(@start.columns, @start.rows) and ray.is_below(@end.columns, @end.rows)
 }
 
-// Whether any of a beam falls on a tile. Touching its edge doesn't count.
+// Whether any of a beam falls on the diamond inside a tile. Just touching it doesn't count.
 pub spec fn Beam.falls_on(self, depth: Int, column: Int) -> Bool {
   opaque
 

@@ -62,6 +62,18 @@ test "sight passes through a diagonal crack" {
     """
 }
 
+test "filling either tile beside a crack seals it" {
+  expect view_of("@...\n..#.\n.#..\n....").ends_with(".")
+  expect view_of("@...\n.##.\n.#..\n....").ends_with("?")
+  expect view_of("@...\n..#.\n.##.\n....").ends_with("?")
+}
+
+// A line that clears the first wall reaches the second one's corner, but not the diamond inside it.
+test "a wall isn't seen by its corner alone" {
+  expect view_of("@#..\n...#") == "@#??\n...?"
+  expect view_of("@#..\n..#.") == "@#??\n..#?"
+}
+
 // The line from @ to g passes exactly between two tiles in the second and fourth columns.
 test "a line may graze walls on one side, but not on both" {
   expect view_of("@#...\n...#.\n....g").ends_with("g")

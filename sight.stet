@@ -56,7 +56,8 @@ pub spec fn Ray.reaches(self, grid: Grid, eye: Tile, quadrant: Quadrant, depth: 
     and every row in 1..depth { quadrant.is_open(grid, eye, row, @column(row)) }
 }
 
-// Whether a ray reaches any part of a tile.
+// Whether a ray is in a tile halfway through its row, which is to say that it meets the diamond
+// inside that tile. One that only cuts a corner doesn't light it.
 pub spec fn is_lit(grid: Grid, eye: Tile, quadrant: Quadrant, depth: Int, column: Int) -> Bool {
   opaque
 
@@ -91,7 +92,7 @@ pub spec fn is_lit_in(grid: Grid, eye: Tile, quadrant: Quadrant, tile: Tile) -> 
   is_lit(grid, eye, quadrant, quadrant.depth_of(eye, tile), quadrant.column_of(eye, tile))
 }
 
-// An open tile is seen if a ray reaches its center, and a blocking one if a ray reaches any of it.
+// An open tile is seen if a ray reaches its center, and a blocking one if a ray lights it at all.
 pub spec fn is_seen_in(grid: Grid, eye: Tile, quadrant: Quadrant, tile: Tile) -> Bool {
   if grid.is_open_at(tile.x, tile.y) {
     is_center_lit(grid, eye, quadrant, quadrant.depth_of(eye, tile), quadrant.column_of(eye, tile))

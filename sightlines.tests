@@ -103,6 +103,13 @@ test "a door that she can't see hides a goblin when it closes" {
   expect not dungeon.sees(hero, goblin) and dungeon.sees_tile(hero, door)
 }
 
+test "a closed door that she sees at a glancing angle leaves her view when it opens" {
+  var dungeon = dungeon_of("@.#...\n.....#\n######\ng.....")
+  door = at(5, 1)
+  expect dungeon.sees_tile(hero, door)
+  expect dungeon.set_door(door, true) == [ViewChange { character: hero, entered: [], left: [door] }]
+}
+
 test "a door can't close on a character, or be off the map" {
   var dungeon = dungeon_of("@.g")
   before = copy dungeon
