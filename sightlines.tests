@@ -150,9 +150,11 @@ test "a removal moves the last character into the gap, and one who returns comes
 type Few = Int where 0 <= it < 4
 type Step = add(Few, u8) | move(Few, u8) | remove(Few) | door(u8, Bool)
 
-// What an engine knows: the map, where everyone is, and the views that the reports add up to.
+// What an engine knows: the map, who came in what order, where everyone is, and the views that the
+// reports add up to.
 type Engine {
   picture: Picture,
+  order: List<Id> = [],
   positions: Map<Id, Tile> = Map(),
   views: Map<Id, Set<Tile>> = Map(),
 }
@@ -165,12 +167,25 @@ fn Engine.apply(edit self, change: ViewChange) {
   tiles.retain(tile => not change.left.has(tile))
 }
 
+// Why a step should be refused, if it should.
+fn Engine.objection(self, step: Step) -> Problem? {
+  size = @picture.marks.size
+  match step {
+    :add(id, _) if @order.has(id) => :id_in_use
+    :move(id, _) | :remove(id) if not @order.has(id) => :unknown_character
+    :add(_, place) | :move(_, place) if @picture.marks[Int(place) % size] == '#' => :blocked
+    :door(place, false) if @positions.values().has(@picture.tiles()[Int(place) % size]) => :occupied
+    else => none
+  }
+}
+
 fn Engine.play(edit self, edit dungeon: Dungeon, step: Step) {
   tiles = @picture.tiles()
   match step {
     :add(id, place) => {
       @apply(dungeon.add(id, tiles[Int(place) % tiles.size]))
       @positions[id] = tiles[Int(place) % tiles.size]
+      @order.push(id)
     }
     :move(id, place) => {
       @apply(dungeon.move(id, tiles[Int(place) % tiles.size]))
@@ -179,9 +194,16 @@ fn Engine.play(edit self, edit dungeon: Dungeon, step: Step) {
     :remove(id) => {
       @apply(dungeon.remove(id))
       @positions.swap_remove(id)
+      last = @order.pop() else panic("she was there")
+      if @order.find(id) is some(gap) { @order[gap] = last }
+      expect @views[id].is_empty()
     }
     :door(place, is_open) => {
-      for change in dungeon.set_door(tiles[Int(place) % tiles.size], is_open) { @apply(change) }
+      before = copy @views
+      changes = dungeon.set_door(tiles[Int(place) % tiles.size], is_open)
+      for change in changes { @apply(change) }
+      expect changes.map(change => change.character)
+        == @order.filter(id => @views[id] != before[id])
       @picture.marks[Int(place) % tiles.size] = if is_open { '.' } else { '#' }
     }
   }
@@ -194,11 +216,20 @@ test "the reports add up to fresh views" (seed: u32, range: u8, steps: List<Step
   var dungeon = Dungeon.new(picture.width, picture.height, picture.blocking(), range % 12)
   for step in steps {
     before = copy dungeon
-    engine.play(edit dungeon, step) catch _ { expect dungeon == before }
+    objection = engine.objection(step)
+    var refusal: Problem? = none
+    engine.play(edit dungeon, step) catch problem {
+      refusal = problem
+      expect dungeon == before
+    }
+
+    expect refusal == objection
 
     for id, position in engine.positions {
       fresh = plain.view(engine.picture, position, range % 12)
       expect dungeon.view(id) == fresh and engine.views[id] == Set.of(fresh)
+      expect dungeon.in_sight_of(id)
+        == engine.order.filter(other => other != id and fresh.has(engine.positions[other]))
       for other, _ in engine.positions { expect dungeon.sees(id, other) == dungeon.sees(other, id) }
     }
   }
