@@ -2,6 +2,7 @@
 #include <cstdio>
 #include <cstdlib>
 #include <set>
+#include <string>
 #include <thread>
 #include <utility>
 
@@ -9,6 +10,7 @@
 
 using namespace sightlines;
 using Tiles = std::vector<Tile>;
+using Ids = std::vector<Id>;
 
 #define EXPECT(...) expect((__VA_ARGS__), #__VA_ARGS__, __LINE__)
 
@@ -26,6 +28,12 @@ static bool is_refused(Problem problem, Call call) {
     return refused.problem == problem;
   }
   return false;
+}
+
+static Ids characters_in(const std::vector<ViewChange> &changes) {
+  Ids ids;
+  for (const ViewChange &change : changes) ids.push_back(change.character);
+  return ids;
 }
 
 constexpr Id hero = 1, goblin = 2;
@@ -48,6 +56,22 @@ static void a_door_shows_each_side_to_the_other() {
   EXPECT(dungeon.remove(goblin).left == Tiles{{2, 0}, {3, 0}, {4, 0}});
 }
 
+// The ids use all 64 bits, and are in no order of their own.
+static void a_crowd_is_listed_whole_and_in_order() {
+  constexpr Id a = INT64_MAX, b = -1, c = Id{1} << 32, d = INT64_MIN;
+  Dungeon dungeon(7, 1, {0, 0, 0, 0, 0, 1, 0}, 9);
+  std::int64_t x = 0;
+  for (Id id : {a, b, hero, c, d}) EXPECT(dungeon.add(id, {x++, 0}).character == id);
+  EXPECT(dungeon.in_sight_of(hero) == Ids{a, b, c, d});
+  EXPECT(characters_in(dungeon.open_door({5, 0})) == Ids{a, b, hero, c, d});
+  EXPECT(dungeon.open_door({5, 0}).empty());
+
+  EXPECT(dungeon.remove(b).character == b && dungeon.move(a, {4, 0}).character == a);
+  EXPECT(dungeon.in_sight_of(c) == Ids{a, d, hero});
+  EXPECT(characters_in(dungeon.close_door({5, 0})) == Ids{a, d, hero, c});
+  EXPECT(dungeon.sees(c, d) && dungeon.sees_tile(c, {5, 0}) && dungeon.view(d).size() == 6);
+}
+
 static void each_refusal_is_thrown() {
   EXPECT(is_refused(Problem::bad_size, [] { Dungeon(0, 0, {}, 1); }));
   EXPECT(is_refused(Problem::bad_size, [] { Dungeon(INT64_MAX, INT64_MAX, {0}, 1); }));
@@ -60,7 +84,36 @@ static void each_refusal_is_thrown() {
   EXPECT(is_refused(Problem::off_map, [&] { dungeon.move(hero, {INT64_MIN, INT64_MAX}); }));
   EXPECT(is_refused(Problem::occupied, [&] { dungeon.close_door({0, 0}); }));
   EXPECT(is_refused(Problem::unknown_character, [&] { dungeon.view(goblin); }));
+  EXPECT(is_refused(Problem::unknown_character, [&] { dungeon.remove(goblin); }));
+  EXPECT(is_refused(Problem::unknown_character, [&] { dungeon.sees(hero, goblin); }));
+  EXPECT(is_refused(Problem::unknown_character, [&] { dungeon.sees_tile(goblin, {0, 0}); }));
+  EXPECT(is_refused(Problem::unknown_character, [&] { dungeon.in_sight_of(goblin); }));
+
+  // Cut down to 32 bits, these would be her own tile.
+  for (Tile far : Tiles{{std::int64_t{1} << 32, 0}, {0, std::int64_t{1} << 32}}) {
+    EXPECT(is_refused(Problem::off_map, [&] { dungeon.add(goblin, far); }));
+    EXPECT(is_refused(Problem::off_map, [&] { dungeon.move(hero, far); }));
+    EXPECT(is_refused(Problem::off_map, [&] { dungeon.open_door(far); }));
+    EXPECT(!dungeon.sees_tile(hero, far));
+  }
   EXPECT(dungeon.view(hero) == Tiles{{0, 0}, {1, 0}});
+}
+
+static void a_refusal_says_why() {
+  const auto says = [](Problem problem, const char *words) {
+    return std::string(Refused(problem).what()).find(words) != std::string::npos;
+  };
+  EXPECT(says(Problem::bad_size, "side of the map") && says(Problem::bad_range, "sight range"));
+  EXPECT(says(Problem::off_map, "off the map") && says(Problem::blocked, "blocking tile"));
+  EXPECT(says(Problem::occupied, "can't close") && says(Problem::unknown_character, "no character"));
+  EXPECT(says(Problem::id_in_use, "another character"));
+}
+
+// The other tests lean on these operators.
+static void tiles_compare_row_by_row() {
+  EXPECT(Tile{1, 2} == Tile{1, 2} && !(Tile{1, 2} != Tile{1, 2}) && !(Tile{1, 2} < Tile{1, 2}));
+  EXPECT(Tile{1, 2} != Tile{0, 2} && Tile{1, 2} != Tile{1, 0});
+  EXPECT(Tile{9, 0} < Tile{0, 1} && Tile{0, 1} < Tile{1, 1});
 }
 
 static void a_dungeon_can_be_moved() {
@@ -71,7 +124,8 @@ static void a_dungeon_can_be_moved() {
 }
 
 // Characters wander and doors swing. After each door, the views that the reports add up to have to
-// equal those of a dungeon that's built afresh, and all sight has to be mutual.
+// equal those of a dungeon that's built afresh, and all sight has to be mutual. Each question has to
+// get the answer that those views give.
 static void a_long_game_stays_fresh_and_fair(unsigned seed, int range) {
   constexpr Id count = 16;
   Level level(45, 25, seed);
@@ -100,7 +154,14 @@ static void a_long_game_stays_fresh_and_fair(unsigned seed, int range) {
       EXPECT(is_refused(Problem::occupied, [&] { dungeon.close_door(door); }));
     } else {
       level[door] = level.is_open(door) ? Level::closed_door : Level::open_door;
-      for (const ViewChange &change : dungeon.set_door(door, level.is_open(door))) apply(change);
+      const auto before = views;
+      const auto changes = dungeon.set_door(door, level.is_open(door));
+      for (const ViewChange &change : changes) apply(change);
+      Ids changed;
+      for (Id id = 0; id < count; id++) {
+        if (views[id] != before[id]) changed.push_back(id);
+      }
+      EXPECT(characters_in(changes) == changed);
     }
 
     Dungeon fresh = level.dungeon(range);
@@ -108,6 +169,14 @@ static void a_long_game_stays_fresh_and_fair(unsigned seed, int range) {
       const Tiles expected = fresh.add(id, positions[id]).entered;
       EXPECT(dungeon.view(id) == expected && Tiles(views[id].begin(), views[id].end()) == expected);
       for (Id other = 0; other < id; other++) EXPECT(dungeon.sees(id, other) == dungeon.sees(other, id));
+
+      Ids in_sight;
+      for (Id other = 0; other < count; other++) {
+        const bool is_seen = views[id].count(positions[other]);
+        EXPECT(dungeon.sees(id, other) == is_seen && dungeon.sees_tile(id, positions[other]) == is_seen);
+        if (is_seen && other != id) in_sight.push_back(other);
+      }
+      EXPECT(dungeon.in_sight_of(id) == in_sight);
     }
   }
 }
@@ -125,13 +194,23 @@ static void threads_can_read_one_dungeon_at_once() {
   for (std::thread &thread : threads) thread.join();
 }
 
+static void threads_can_each_play_their_own_game() {
+  std::vector<std::thread> threads;
+  for (unsigned seed = 4; seed < 8; seed++) threads.emplace_back(a_long_game_stays_fresh_and_fair, seed, 12);
+  for (std::thread &thread : threads) thread.join();
+}
+
 int main() {
   a_door_shows_each_side_to_the_other();
+  a_crowd_is_listed_whole_and_in_order();
   each_refusal_is_thrown();
+  a_refusal_says_why();
+  tiles_compare_row_by_row();
   a_dungeon_can_be_moved();
   for (unsigned seed = 0; seed < 4; seed++) {
     for (int range : {3, 12, INT32_MAX}) a_long_game_stays_fresh_and_fair(seed, range);
   }
   threads_can_read_one_dungeon_at_once();
+  threads_can_each_play_their_own_game();
   std::puts("The C++ tests passed.");
 }
