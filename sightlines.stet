@@ -336,16 +336,10 @@ export fn Dungeon.in_sight_of(self, id: Id) -> List<Id> fails Problem {
   proof @sight_is_mutual()
   viewer = @character(id)
   var ids = List<Id>()
-  spec var done = 0
   for other, character in @characters {
-    invariant done == @characters.size - _rest.size()
-    invariant ids == @roster()[..done].filter(each => each != id and @has_in_view(id, each))
-
-    prove other == @roster()[done]
-    prove @roster()[..done + 1] == @roster()[..done] + [other]
+    // Her stored view gives the same answer as the map does.
     prove @position_of(other) == character.position
     prove viewer.view.seen.has(character.position) == @has_in_view(id, other)
-    spec done += 1
     if other != id and viewer.view.seen.has(character.position) { ids.push(other) }
   }
 

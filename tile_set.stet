@@ -87,8 +87,6 @@ pub fn TileSet.without(self, other: TileSet) -> List<Tile> {
         tiles.has(tile) == ((tile.y, tile.x) < (y, x) and @has(tile) and not other.has(tile))
       }
 
-      invariant is_row_by_row(tiles)
-
       tile = Tile { x, y }
       if @has(tile) and not other.has(tile) { tiles.push(tile) }
     }

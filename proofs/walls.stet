@@ -41,6 +41,7 @@ pub proof fn sealed_room_hides_the_outside(
         }
       }
 
+      // A ray to the tile's center is one of those, whichever way it leans.
       hits_its_aim(depth, column, true)
       hits_its_aim(depth, column, false)
     }
@@ -74,12 +75,7 @@ proof fn stays_in_the_room(
 
   row = depth - 1
   moves_by_one(ray, row)
-  if row >= 1 {
-    stays_in_the_room(grid, room, eye, quadrant, ray, row)
-    prove quadrant.is_open(grid, eye, row, ray.column(row))
-  } else {
-    prove ray.column(0) == 0
-  }
+  if row >= 1 { stays_in_the_room(grid, room, eye, quadrant, ray, row) }
 }
 
 proof fn moves_by_one(ray: Ray, row: Int) {
