@@ -14,6 +14,8 @@
 5. **The engine's picture never drifts.** Each report holds just the tiles that entered or left each
    view.
 6. **A refused call changes nothing,** and no argument can crash the game.
+7. **Lists keep their order, with no repeats.** Tiles go row by row. Characters are reported in the
+   order that they were added, except that a removal moves the last one into the gap.
 
 ## Other rules
 - Any tile can be a door. Opening one that's open, or closing one that's closed, reports nothing.
@@ -23,8 +25,6 @@
   which is then reported as having left her view. Showing it would let her see a goblin there who
   couldn't see her.
 - A door that stays in view isn't reported, though it has opened or closed.
-- Characters are reported in the order that they were added, except that a removal moves the last
-  one into the gap.
 - Each side of the map is 1 to 2^29 tiles, and the range is 0 to 2^31 - 1.
 - A call with two faults is refused for the earlier argument: the id before the tile, and the map's
   size before the range.

@@ -72,7 +72,8 @@ For every map, range and series of calls:
 - After every step and door, each view holds exactly the tiles that are visible on the map as it is
   now, by the rule of straight lines in sight.stet. So it's what a fresh calculation would give.
 - In an empty rectangular room, she sees all of its walls, corners and floor that are within range.
-- From inside a room whose walls and corners all block, she sees nothing beyond them.
+  An open doorway isn't a wall, and she may miss it at a glancing angle.
+- From inside a rectangular room whose walls and corners all block, she sees nothing beyond them.
 - A report holds exactly the tiles that entered and left. A door gives one for each view that
   changed, and for no other.
 - Every list of tiles goes row by row, with no tile twice.
@@ -80,9 +81,16 @@ For every map, range and series of calls:
   characters were added, except that a removal moves the last one into the gap.
 - A valid call is never refused, and a refused one gives the right reason and changes nothing.
 - No call can overflow or index out of range.
-- A door recomputes only the views whose light falls on it, a step recomputes one, and a question none.
-- A cast stops at the range, or once walls have blocked all its light. A view's rectangle is no larger
-  than it has to be.
+- A door recomputes only views whose light falls on it, a step at most one, and a question none.
+- A cast lights no row beyond the range, or after walls have blocked all its light. A view's rectangle
+  is no larger than it has to be.
 
-These are only tested: all of the C++, including the wrapper sightlines.hpp. The tests also compare
-casts with a separate ray tracer.
+Where the proofs stop:
+- They take the rule in sight.stet as given. That it means what "How sight works" says of diamonds,
+  cracks and grazing is only tested, on examples and against a separate ray tracer.
+- They don't limit time or memory. The figures above were measured, and no test fails if they grow.
+  That a cast doesn't light the same tile over and over is only tested.
+- All of the C++ is only tested, including the wrapper sightlines.hpp and its use from threads. Those
+  tests play long games on the built library, with sanitizers that catch a leak in the wrapper.
+
+None of these rules is left to a check at run time.
