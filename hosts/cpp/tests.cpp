@@ -1,4 +1,6 @@
 // Tests the built library through its C++ interface.
+#include <algorithm>
+#include <chrono>
 #include <cstdio>
 #include <cstdlib>
 #include <set>
@@ -181,6 +183,34 @@ static void a_long_game_stays_fresh_and_fair(unsigned seed, int range) {
   }
 }
 
+// Times a door that's walled in, on a map of scattered pillars whose shadows graze many tiles. It takes
+// the best of many tries, so that a busy machine doesn't count.
+static auto time_an_unlit_door(int range) {
+  constexpr int side = 201;
+  std::mt19937 random(1);
+  std::vector<std::uint8_t> blocking(side * side);
+  for (auto &tile : blocking) tile = random() % 50 == 0;
+  blocking[1] = blocking[side] = blocking[side + 1] = 1;
+
+  Dungeon dungeon(side, side, blocking, range);
+  for (Id id = 0; id < 200; id++) {
+    const Tile tile{id % 20 * 10 + 5, id / 20 * 20 + 10};
+    if (!blocking[tile.y * side + tile.x]) dungeon.add(id, tile);
+  }
+
+  auto best = std::chrono::steady_clock::duration::max();
+  for (int turn = 0; turn < 200; turn++) {
+    const auto start = std::chrono::steady_clock::now();
+    EXPECT(dungeon.set_door({0, 0}, turn % 2).empty());
+    best = std::min(best, std::chrono::steady_clock::now() - start);
+  }
+  return best;
+}
+
+static void an_unlit_door_is_quick_however_far_they_see() {
+  EXPECT(time_an_unlit_door(100) < 20 * time_an_unlit_door(1));
+}
+
 static void threads_can_read_one_dungeon_at_once() {
   Level level(45, 25, 1);
   Dungeon dungeon = level.dungeon(12);
@@ -210,6 +240,7 @@ int main() {
   for (unsigned seed = 0; seed < 4; seed++) {
     for (int range : {3, 12, INT32_MAX}) a_long_game_stays_fresh_and_fair(seed, range);
   }
+  an_unlit_door_is_quick_however_far_they_see();
   threads_can_read_one_dungeon_at_once();
   threads_can_each_play_their_own_game();
   std::puts("The C++ tests passed.");
