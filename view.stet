@@ -1,5 +1,6 @@
 // What can be seen from one tile, kept until something changes it.
 
+import cost
 import ./grid { Grid, Tile }
 import ./shadowcast { Range, cast }
 import ./sight
@@ -26,7 +27,11 @@ pub fn View.new(grid: Grid, eye: Tile, range: Range) -> View {
 }
 
 // Whether opening or closing a tile could change this view. Only one that light falls on can.
-pub fn View.depends_on(self, tile: Tile) -> Bool { @seen.has(tile) or @grazed.has(tile) }
+pub fn View.depends_on(self, tile: Tile) -> Bool {
+  claim cost.steps() <= 0
+
+  @seen.has(tile) or @grazed.has(tile)
+}
 
 pub proof fn View.stays_fresh(self, was: Grid, now: Grid, door: Tile, eye: Tile, range: Range) {
   require now.matches_except(was, door), @is_fresh(was, eye, range), not @depends_on(door)
