@@ -59,12 +59,13 @@ can share a Dungeon only while all of them just read it.
 
 With 50 characters in rooms and a range of 12, a step takes about 5 µs and a door about 10 µs.
 
-A view's time and memory grow with **the smallest rectangle around it,** however few of that
+A view's time and memory grow with **the smallest rectangle around its light,** however few of that
 rectangle's tiles she sees. A step that sees a million tiles of open field takes about 14 ms. So does
 one onto the crossing of two corridors that span a map of 4001 by 4001. There she sees only 24,000
 tiles, but her view takes 16 MB. In one such corridor she sees 12,000, and a step takes 0.2 ms. A
-short range keeps the rectangle small. A door also has to check every character's view for light on
-it, so among 10,000 it takes about 0.2 ms. hosts/cpp/bench.cpp measures these times.
+short range keeps the rectangle small. A door costs about one step for each view that it recomputes.
+Finding those takes about 0.05 ms among 10,000 characters, however much they see.
+hosts/cpp/bench.cpp measures these times.
 
 ## What's proved
 For every map, range and series of calls:
@@ -82,13 +83,14 @@ For every map, range and series of calls:
 - A valid call is never refused, and a refused one gives the right reason and changes nothing.
 - No call can overflow or index out of range.
 - A door recomputes only views whose light falls on it, a step at most one, and a question none.
+- A door that no light falls on takes a fixed amount of work for each character.
 - A cast lights no row beyond the range, or after walls have blocked all its light. A view's rectangle
   is no larger than it has to be.
 
 Where the proofs stop:
 - They take the rule in sight.stet as given. That it means what "How sight works" says of diamonds,
   cracks and grazing is only tested, on examples and against a separate ray tracer.
-- They don't limit time or memory. The figures above were measured, and no test fails if they grow.
+- They put no other limit on time, and none on memory. The figures above were measured, and no test fails if they grow.
   That a cast doesn't light the same tile over and over is only tested.
 - All of the C++ is only tested, including the wrapper sightlines.hpp and its use from threads. Those
   tests play long games on the built library, with sanitizers that catch a leak in the wrapper.

@@ -11,8 +11,7 @@ import cost
 import ./grid { Grid }
 import ./shadowcast { Range }
 import ./sight
-import ./tile_set { is_row_by_row }
-import ./view { View }
+import ./view { View, is_row_by_row }
 
 pub type Tile = grid.Tile
 
@@ -170,7 +169,7 @@ export fn Dungeon.add(edit self, id: Id, position: Tile) -> ViewChange fails Pro
   check_standing_room(@grid, position)
 
   character = Character { position, view: View(@grid, position, @range) }
-  entered = character.view.seen.list()
+  entered = character.view.list()
   @characters[id] = character
   ViewChange { character: id, entered, left: [] }
 }
@@ -223,7 +222,7 @@ export fn Dungeon.remove(edit self, id: Id) -> ViewChange fails Problem {
   }
 
   character = @characters.swap_remove(id) else fail :unknown_character
-  ViewChange { character: id, entered: [], left: character.view.seen.list() }
+  ViewChange { character: id, entered: [], left: character.view.list() }
 }
 
 // Opens or closes a door, which may be any tile. Returns a change for each character whose view is
@@ -289,7 +288,7 @@ export fn Dungeon.view(self, id: Id) -> List<Tile> fails Problem {
 
   claim if succeeds { is_row_by_row(result) }
 
-  @character(id).view.seen.list()
+  @character(id).view.list()
 }
 
 // Whether a character sees a tile. Nobody sees one that's off the map.
@@ -297,7 +296,7 @@ export fn Dungeon.sees_tile(self, id: Id, tile: Tile) -> Bool fails Problem {
   claim if @characters.has(id) { succeeds } else { fails :unknown_character }
   claim if succeeds { result == @is_visible(id, tile) }
 
-  @character(id).view.seen.has(tile)
+  @character(id).view.has(tile)
 }
 
 // Whether one character sees another. The answer is the same with the two swapped.
@@ -345,8 +344,8 @@ export fn Dungeon.in_sight_of(self, id: Id) -> List<Id> fails Problem {
   for other, character in @characters {
     // Her stored view gives the same answer as the map does.
     prove @position_of(other) == character.position
-    prove viewer.view.seen.has(character.position) == @has_in_view(id, other)
-    if other != id and viewer.view.seen.has(character.position) { ids.push(other) }
+    prove viewer.view.has(character.position) == @has_in_view(id, other)
+    if other != id and viewer.view.has(character.position) { ids.push(other) }
   }
 
   ids
@@ -423,10 +422,6 @@ fn Character.look(edit self, id: Id, map: Grid, range: Range) -> ViewChange {
   claim result.leads(old @view, @view) and result.is_in_order()
   claim if result.is_empty() { looks_the_same(old @view, @view) }
 
-  before = replace(edit @view, View(map, @position, range)).seen
-  ViewChange {
-    character: id,
-    entered: @view.seen.without(before),
-    left: before.without(@view.seen),
-  }
+  before = replace(edit @view, View(map, @position, range))
+  ViewChange { character: id, entered: @view.without(before), left: before.without(@view) }
 }

@@ -1,19 +1,32 @@
-// What can be seen from one tile, kept until something changes it.
+// What can be seen from one tile, kept until something changes it. A view holds a byte for each
+// tile of the smallest rectangle around its light, so a question about one tile takes a fixed time.
+// But its memory, and the time to make or list it, grow with that rectangle's area, even if few of
+// those tiles are lit, as where two long corridors cross.
 
 import cost
-import ./grid { Grid, Tile }
-import ./shadowcast { Range, cast }
+import ./grid { Grid, Tile, max_side }
+import ./shadowcast { Light, Range, cast }
 import ./sight
-import ./tile_set { TileSet }
 
-pub type View { pub readonly seen: TileSet, grazed: List<Tile> }
+type Coordinate = Int where 0 <= it <= max_side
+
+// A grazed tile is out of sight, but has light on it, so a door there would change the view.
+type Shade = dark | grazed | seen
+
+pub type View {
+  left: Coordinate,
+  top: Coordinate,
+  width: Coordinate,
+  height: Coordinate,
+  shades: List<Shade>,
+} where shades.size == width * height
 
 // Whether a view holds just what's visible from `eye`, and knows each tile that it depends on.
 pub spec fn View.is_fresh(self, grid: Grid, eye: Tile, range: Range) -> Bool {
   opaque
 
   every tile: Tile {
-    @seen.has(tile) == sight.is_visible(grid, eye, range, tile)
+    @has(tile) == sight.is_visible(grid, eye, range, tile)
       and @depends_on(tile) == sight.is_exposed(grid, eye, range, tile)
   }
 }
@@ -22,15 +35,77 @@ pub fn View.new(grid: Grid, eye: Tile, range: Range) -> View {
   require grid.contains(eye)
   claim result.is_fresh(grid, eye, range)
 
-  light = cast(grid, eye, range)
-  View { seen: TileSet.of(light.seen), grazed: light.grazed }
+  View.of(cast(grid, eye, range))
 }
+
+fn View.empty() -> View {
+  claim every tile: Tile { not result.has(tile) and not result.depends_on(tile) }
+
+  View { left: 0, top: 0, width: 0, height: 0, shades: [] }
+}
+
+fn View.of(light: Light) -> View {
+  proved require every tile: Tile {
+    if light.falls_on(tile) { 0 <= tile.x < max_side and 0 <= tile.y < max_side }
+  }
+
+  claim every tile: Tile {
+    result.has(tile) == light.seen.has(tile) and result.depends_on(tile) == light.falls_on(tile)
+  }
+
+  // The rectangle is no larger than it has to be.
+  claim result.shades.is_empty()
+    or ((any tile: Tile { light.falls_on(tile) and tile.x == result.left })
+      and (any tile: Tile {
+        light.falls_on(tile) and tile.x == result.left + result.width - 1
+      })
+      and (any tile: Tile { light.falls_on(tile) and tile.y == result.top })
+      and (any tile: Tile {
+        light.falls_on(tile) and tile.y == result.top + result.height - 1
+      }))
+
+  first = light.seen.first() else light.grazed.first() else return View.empty()
+  Bounds { left, top, right, bottom } = Bounds.at(first).around(light.seen).around(light.grazed)
+  (width, height) = (right - left + 1, bottom - top + 1)
+  var view = View { left, top, width, height, shades: List.filled(width * height, Shade.dark) }
+
+  // If a tile is in both lists, it's seen.
+  view.paint(light.grazed, :grazed)
+  view.paint(light.seen, :seen)
+  view
+}
+
+fn View.covers(self, tile: Tile) -> Bool {
+  @left <= tile.x < @left + @width and @top <= tile.y < @top + @height
+}
+
+fn View.shade(self, tile: Tile) -> Shade {
+  if @covers(tile) { @shades[(tile.y - @top) * @width + (tile.x - @left)] } else { :dark }
+}
+
+fn View.paint(edit self, tiles: [Tile], shade: Shade) {
+  proved require every tile in tiles { @covers(tile) }
+  claim every tile: Tile {
+    @shade(tile) == if tiles.has(tile) { shade } else { (old self).shade(tile) }
+  }
+
+  for at, tile in tiles {
+    invariant every other: Tile {
+      @shade(other) == if tiles[..at].has(other) { shade } else { (old self).shade(other) }
+    }
+
+    @shades[(tile.y - @top) * @width + (tile.x - @left)] = shade
+  }
+}
+
+// Whether a tile is in sight.
+pub fn View.has(self, tile: Tile) -> Bool { @shade(tile) == :seen }
 
 // Whether opening or closing a tile could change this view. Only one that light falls on can.
 pub fn View.depends_on(self, tile: Tile) -> Bool {
   claim cost.steps() <= 0
 
-  @seen.has(tile) or @grazed.has(tile)
+  @shade(tile) != :dark
 }
 
 pub proof fn View.stays_fresh(self, was: Grid, now: Grid, door: Tile, eye: Tile, range: Range) {
@@ -38,4 +113,72 @@ pub proof fn View.stays_fresh(self, was: Grid, now: Grid, door: Tile, eye: Tile,
   claim @is_fresh(now, eye, range)
 
   sight.unlit_door_changes_nothing(was, now, door, eye, range)
+}
+
+// Whether a list goes row by row, and from west to east in each row, with no tile twice.
+pub spec fn is_row_by_row(tiles: [Tile]) -> Bool {
+  opaque
+
+  every j in 0..tiles.size {
+    every i in 0..j { (tiles[i].y, tiles[i].x) < (tiles[j].y, tiles[j].x) }
+  }
+}
+
+// The tiles that are in sight in this view and not in `other`, row by row.
+pub fn View.without(self, other: View) -> List<Tile> {
+  claim every tile: Tile { result.has(tile) == (@has(tile) and not other.has(tile)) }
+  claim is_row_by_row(result)
+
+  var tiles = List<Tile>()
+  for y in @top..@top + @height {
+    for x in @left..@left + @width {
+      invariant every tile: Tile {
+        tiles.has(tile) == ((tile.y, tile.x) < (y, x) and @has(tile) and not other.has(tile))
+      }
+
+      tile = Tile { x, y }
+      if @has(tile) and not other.has(tile) { tiles.push(tile) }
+    }
+  }
+
+  tiles
+}
+
+// All the tiles that are in sight, row by row.
+pub fn View.list(self) -> List<Tile> {
+  claim every tile: Tile { result.has(tile) == @has(tile) }
+  claim is_row_by_row(result)
+
+  @without(View.empty())
+}
+
+// A rectangle, given by its first and last columns and rows.
+data Bounds { left: Int, top: Int, right: Int, bottom: Int }
+
+fn Bounds.at(tile: Tile) -> Bounds {
+  Bounds { left: tile.x, top: tile.y, right: tile.x, bottom: tile.y }
+}
+
+// The smallest rectangle that holds this one and these tiles.
+fn Bounds.around(self, tiles: [Tile]) -> Bounds {
+  claim result.left <= @left
+    and result.top <= @top
+    and result.right >= @right
+    and result.bottom >= @bottom
+  claim every tile in tiles {
+    result.left <= tile.x <= result.right and result.top <= tile.y <= result.bottom
+  }
+
+  claim (result.left == @left or any tile in tiles { tile.x == result.left })
+    and (result.right == @right or any tile in tiles { tile.x == result.right })
+    and (result.top == @top or any tile in tiles { tile.y == result.top })
+    and (result.bottom == @bottom or any tile in tiles { tile.y == result.bottom })
+
+  var left = @left, right = @right, top = @top, bottom = @bottom
+  for tile in tiles {
+    (left, right) = (min(left, tile.x), max(right, tile.x))
+    (top, bottom) = (min(top, tile.y), max(bottom, tile.y))
+  }
+
+  Bounds { left, top, right, bottom }
 }

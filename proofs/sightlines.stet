@@ -6,14 +6,14 @@ part of sightlines
 spec fn ViewChange.leads(self, was: View, now: View) -> Bool {
   opaque
   every tile: Tile {
-    @entered.has(tile) == (now.seen.has(tile) and not was.seen.has(tile))
-      and @left.has(tile) == (was.seen.has(tile) and not now.seen.has(tile))
+    @entered.has(tile) == (now.has(tile) and not was.has(tile))
+      and @left.has(tile) == (was.has(tile) and not now.has(tile))
   }
 }
 
 spec fn looks_the_same(was: View, now: View) -> Bool {
   opaque
-  every tile: Tile { was.seen.has(tile) == now.seen.has(tile) }
+  every tile: Tile { was.has(tile) == now.has(tile) }
 }
 
 // `reports_all`, in terms of the stored views.

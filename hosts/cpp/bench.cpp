@@ -44,6 +44,16 @@ static Level opened_up(Level level) {
   return level;
 }
 
+// Scatters pillars over a field. Their shadows graze many tiles, which a door has to check for too.
+static Level wooded(Level level) {
+  for (int y = 2; y < level.height - 1; y += 2) {
+    for (int x = 2; x < level.width - 1; x += 2) {
+      if (level.below(5) == 0) level[{x, y}] = Level::wall;
+    }
+  }
+  return level;
+}
+
 // She stands in the middle of a corridor that runs right across the map. If another crosses it there,
 // she sees only twice as many tiles, but the rectangle around them is the whole map.
 static void measure_corridor(const char *name, bool is_crossed) {
@@ -64,6 +74,7 @@ static void measure_corridor(const char *name, bool is_crossed) {
 int main() {
   measure("rooms", Level(81, 41, 1), 50, 12, 200'000);
   measure("rooms", Level(1001, 1001, 1), 10'000, 2000, 50'000);
+  measure("wood", wooded(opened_up(Level(1001, 1001, 1))), 10'000, 30, 2'000);
   measure("field", opened_up(Level(201, 201, 1)), 200, 30, 10'000);
   measure("field", opened_up(Level(1001, 1001, 1)), 4, 2000, 50);
   measure_corridor("hall", false);
