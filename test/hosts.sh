@@ -15,6 +15,9 @@ compile() {
 compile tests -O1 -fsanitize=address,undefined -fno-sanitize-recover=all
 $out/tests
 
+compile memory_tests -O1
+$out/memory_tests
+
 compile demo -O1
 $out/demo | diff hosts/cpp/demo.expected -
 
