@@ -42,8 +42,9 @@ int main() {
 | `in_sight_of(id)`, `sees(id, other)` | The others that she sees, who also see her, or whether she sees one |
 
 A call throws `sightlines::Refused`, and changes nothing, if it has a bad size, range, id or tile, or
-would leave someone inside a wall or a closed door. Running out of memory ends the process. Threads
-can share a Dungeon only while all of them just read it.
+would leave someone inside a wall or a closed door. Running out of memory either ends the process, or
+throws `std::bad_alloc` and changes nothing. Threads can share a Dungeon only while all of them just
+read it.
 
 ## How sight works
 - The range is a circle: dx² + dy² ≤ range².

@@ -82,12 +82,7 @@ class Dungeon {
 
   std::vector<ViewChange> set_door(Tile door, bool is_open) {
     const sightlines_Tile tile{door.x, door.y};
-    auto list = ok(sightlines_Dungeon_set_door(handle(), &tile, is_open));
-    const auto owner = own(list, sightlines_drop_ViewChangeList);
-    std::vector<ViewChange> changes;
-    changes.reserve(list.size);
-    for (std::size_t i = 0; i < list.size; i++) changes.push_back(copy(list.data[i]));
-    return changes;
+    return take(ok(sightlines_Dungeon_set_door(handle(), &tile, is_open)));
   }
 
   std::vector<Tile> view(Id id) const {
@@ -141,9 +136,19 @@ class Dungeon {
     return {change.character, copy(change.entered), copy(change.left)};
   }
 
-  static ViewChange take(sightlines_ViewChange change) {
+  // The dungeon has already changed, and an engine that carried on without the report would have a
+  // wrong picture from then on. So these two end the process if there's no memory to copy it to.
+  static ViewChange take(sightlines_ViewChange change) noexcept {
     const auto owner = own(change, sightlines_drop_ViewChange);
     return copy(change);
+  }
+
+  static std::vector<ViewChange> take(sightlines_ViewChangeList list) noexcept {
+    const auto owner = own(list, sightlines_drop_ViewChangeList);
+    std::vector<ViewChange> changes;
+    changes.reserve(list.size);
+    for (std::size_t i = 0; i < list.size; i++) changes.push_back(copy(list.data[i]));
+    return changes;
   }
 
   sightlines_Dungeon *handle() const { return static_cast<sightlines_Dungeon *>(handle_.get()); }
