@@ -47,7 +47,8 @@ pub type Dungeon { grid: Grid, range: Range, characters: Map<Id, Character> }
   claim every method except [set_door] { identical(@grid, old @grid) }
   claim every method except [add, remove] { @roster() == (old self).roster() }
 
-  // A step works out one view, and a question or a removal only reads those that are stored.
+  // A step works out one view, and a removal only reads a stored one. `every method` covers just
+  // those that edit a dungeon, so each question has a claim of its own.
   claim every method except [set_door] { shadowcast.cast.calls.size <= 1 }
   claim every method except [add, move, set_door] { shadowcast.cast never called }
 
@@ -287,6 +288,7 @@ export fn Dungeon.view(self, id: Id) -> List<Tile> fails Problem {
   }
 
   claim if succeeds { is_row_by_row(result) }
+  claim shadowcast.cast never called
 
   @character(id).view.list()
 }
@@ -295,6 +297,7 @@ export fn Dungeon.view(self, id: Id) -> List<Tile> fails Problem {
 export fn Dungeon.sees_tile(self, id: Id, tile: Tile) -> Bool fails Problem {
   claim if @characters.has(id) { succeeds } else { fails :unknown_character }
   claim if succeeds { result == @is_visible(id, tile) }
+  claim shadowcast.cast never called
 
   @character(id).view.has(tile)
 }
@@ -308,6 +311,7 @@ export fn Dungeon.sees(self, viewer: Id, target: Id) -> Bool fails Problem {
   }
 
   claim if succeeds { result == @has_in_view(viewer, target) }
+  claim shadowcast.cast never called
 
   // **No unfair ambush.**
   claim if succeeds { result == @has_in_view(target, viewer) }
@@ -337,6 +341,8 @@ export fn Dungeon.in_sight_of(self, id: Id) -> List<Id> fails Problem {
   claim if succeeds {
     result == @roster().filter(other => other != id and @has_in_view(id, other))
   }
+
+  claim shadowcast.cast never called
 
   proof @sight_is_mutual()
   viewer = @character(id)
