@@ -89,13 +89,7 @@ fn View.paint(edit self, tiles: [Tile], shade: Shade) {
     @shade(tile) == if tiles.has(tile) { shade } else { (old self).shade(tile) }
   }
 
-  for at, tile in tiles {
-    invariant every other: Tile {
-      @shade(other) == if tiles[..at].has(other) { shade } else { (old self).shade(other) }
-    }
-
-    @shades[(tile.y - @top) * @width + (tile.x - @left)] = shade
-  }
+  for tile in tiles { @shades[(tile.y - @top) * @width + (tile.x - @left)] = shade }
 }
 
 // Whether a tile is in sight.
