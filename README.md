@@ -55,18 +55,22 @@ read it.
 - **Sight passes through a diagonal crack,** in both directions. To seal one, fill either of the open
   tiles beside it.
 - A line may graze walls on one side, but not on both.
+- Her *light* falls on each tile within range whose diamond a line gets into. That includes some open
+  tiles that she doesn't see, because no line reaches their centers.
 - A step recomputes only that character's view. A door recomputes only the views whose light falls on
-  it, even if that's too little for them to see it.
+  it.
 
 With 50 characters in rooms and a range of 12, a step takes about 5 µs and a door about 10 µs.
 
 A view's time and memory grow with **the smallest rectangle around its light,** however few of that
-rectangle's tiles she sees. A step that sees a million tiles of open field takes about 14 ms. So does
-one onto the crossing of two corridors that span a map of 4001 by 4001. There she sees only 24,000
-tiles, but her view takes 16 MB. In one such corridor she sees 12,000, and a step takes 0.2 ms. A
-short range keeps the rectangle small. A door costs about one step for each view that it recomputes.
-Finding those takes about 0.05 ms among 10,000 characters, however much they see.
-hosts/cpp/bench.cpp measures these times.
+rectangle's tiles she sees. A step that sees a million tiles of open field takes about 11 ms. One onto
+the crossing of two corridors that span a map of 4001 by 4001 takes 14 ms. There she sees only 24,000
+tiles, but her view takes 16 MB. In one such corridor she sees 12,000, and a step takes 0.2 ms. Long
+diagonal corridors and rows of pillars are as costly as a crossing. A short range keeps the rectangle
+small.
+
+A door costs about one step for each view that it recomputes. Finding those takes under 0.1 ms among
+10,000 characters, however much they see. hosts/cpp/bench.cpp times steps and doors.
 
 ## What's proved
 For every map, range and series of calls:
@@ -83,17 +87,20 @@ For every map, range and series of calls:
   characters were added, except that a removal moves the last one into the gap.
 - A valid call is never refused, and a refused one gives the right reason and changes nothing.
 - No call can overflow or index out of range.
-- A door recomputes only views whose light falls on it, a step at most one, and a question none.
+- A door recomputes only the views whose light falls on it, and a step at most one. Asking what
+  someone sees recomputes none.
 - A door that no light falls on takes a fixed amount of work for each character.
-- A cast lights no row beyond the range, or after walls have blocked all its light. A view's rectangle
-  is no larger than it has to be.
+- Working out a view stops at the range, or as soon as walls have blocked all its light. Its rectangle
+  is the smallest that holds its light.
 
 Where the proofs stop:
 - They take the rule in sight.stet as given. That it means what "How sight works" says of diamonds,
   cracks and grazing is only tested, on examples and against a separate ray tracer.
-- They put no other limit on time, and none on memory. The figures above were measured, and no test fails if they grow.
-  That a cast doesn't light the same tile over and over is only tested.
+- They don't limit the time or memory that it takes to work out a view. The figures above were
+  measured, and no test holds the library to them. That a view doesn't visit the same tile over and
+  over is only tested.
 - All of the C++ is only tested, including the wrapper sightlines.hpp and its use from threads. Those
-  tests play long games on the built library, with sanitizers that catch a leak in the wrapper.
+  tests play long games on the built library, with sanitizers that catch a leak in the wrapper, and
+  make the wrapper's allocations fail.
 
 None of these rules is left to a check at run time.
