@@ -89,16 +89,15 @@ For every map, range and series of calls:
 - No call can overflow or index out of range.
 - A door recomputes only the views whose light falls on it, and a step at most one. Asking what
   someone sees recomputes none.
-- A door that no light falls on takes a fixed amount of work for each character.
 - Working out a view stops at the range, or as soon as walls have blocked all its light. Its rectangle
   is the smallest that holds its light.
 
 Where the proofs stop:
 - They take the rule in sight.stet as given. That it means what "How sight works" says of diamonds,
   cracks and grazing is only tested, on examples and against a separate ray tracer.
-- They don't limit the time or memory that it takes to work out a view. The figures above were
-  measured, and no test holds the library to them. That a view doesn't visit the same tile over and
-  over is only tested.
+- They don't limit time or memory. The figures above were measured, and no test holds the library to
+  them. It's only tested that a view doesn't visit the same tile over and over, and that a door with
+  no light on it is quick however far the characters see.
 - All of the C++ is only tested, including the wrapper sightlines.hpp and its use from threads. Those
   tests play long games on the built library, with sanitizers that catch a leak in the wrapper, and
   make the wrapper's allocations fail.

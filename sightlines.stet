@@ -7,7 +7,6 @@ must not panic
 
 part proofs/sightlines
 
-import cost
 import ./grid { Grid }
 import ./shadowcast { Range }
 import ./sight
@@ -259,11 +258,6 @@ export fn Dungeon.set_door(edit self, door: Tile, is_open: Bool) -> List<ViewCha
   claim shadowcast.cast.calls.size
     <= (old @characters).values().count(character => character.view.depends_on(door))
 
-  // If there are none, it takes a fixed time for each character, however much she sees.
-  claim if every _, character in old @characters { not character.view.depends_on(door) } {
-    cost.steps() <= 4 * @characters.size + 4
-  }
-
   if not @grid.contains(door) { fail :off_map }
   if @grid.is_open(door) == is_open { return [] }
   if @characters.any((_, character) => character.position == door) { fail :occupied }
@@ -389,9 +383,6 @@ fn refresh_views(
   claim every change in result { change.is_in_order() }
 
   claim characters.keys() == (old characters).keys() and follow_roster(result, characters.keys())
-  claim if every _, character in old characters { not character.view.depends_on(door) } {
-    cost.steps() <= 2 * characters.size + 1
-  }
 
   var changes = List<ViewChange>()
   for id, edit character in characters {

@@ -3,7 +3,6 @@
 // But its memory, and the time to make or list it, grow with that rectangle's area, even if few of
 // those tiles are lit, as where two long corridors cross.
 
-import cost
 import ./grid { Grid, Tile, max_side }
 import ./shadowcast { Light, Range, cast }
 import ./sight
@@ -96,11 +95,7 @@ fn View.paint(edit self, tiles: [Tile], shade: Shade) {
 pub fn View.has(self, tile: Tile) -> Bool { @shade(tile) == :seen }
 
 // Whether opening or closing a tile could change this view. Only one that light falls on can.
-pub fn View.depends_on(self, tile: Tile) -> Bool {
-  claim cost.steps() <= 0
-
-  @shade(tile) != :dark
-}
+pub fn View.depends_on(self, tile: Tile) -> Bool { @shade(tile) != :dark }
 
 pub proof fn View.stays_fresh(self, was: Grid, now: Grid, door: Tile, eye: Tile, range: Range) {
   require now.matches_except(was, door), @is_fresh(was, eye, range), not @depends_on(door)

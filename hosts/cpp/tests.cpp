@@ -183,13 +183,13 @@ static void a_long_game_stays_fresh_and_fair(unsigned seed, int range) {
   }
 }
 
-// Times a door that's walled in, on a map of scattered pillars whose shadows graze many tiles. It takes
-// the best of many tries, so that a busy machine doesn't count.
-static auto time_an_unlit_door(int range) {
+// Times a door that's walled in, on a map of scattered pillars. It takes the best of many tries, so
+// that a busy machine doesn't count.
+static auto time_an_unlit_door(unsigned pillars_percent, int range) {
   constexpr int side = 201;
   std::mt19937 random(1);
   std::vector<std::uint8_t> blocking(side * side);
-  for (auto &tile : blocking) tile = random() % 50 == 0;
+  for (auto &tile : blocking) tile = random() % 100 < pillars_percent;
   blocking[1] = blocking[side] = blocking[side + 1] = 1;
 
   Dungeon dungeon(side, side, blocking, range);
@@ -207,8 +207,12 @@ static auto time_an_unlit_door(int range) {
   return best;
 }
 
+// An open field has the most tiles in sight, and pillars have the most that are only grazed.
 static void an_unlit_door_is_quick_however_far_they_see() {
-  EXPECT(time_an_unlit_door(100) < 20 * time_an_unlit_door(1));
+  for (unsigned percent : {0, 2, 10, 30}) {
+    const auto nearsighted = time_an_unlit_door(percent, 1);
+    for (int range : {30, 100, INT32_MAX}) EXPECT(time_an_unlit_door(percent, range) < 20 * nearsighted);
+  }
 }
 
 static void threads_can_read_one_dungeon_at_once() {
