@@ -5,7 +5,7 @@ pub module
 // A panic would end the game, so every index and sum in the library has to be proved.
 must not panic
 
-part proofs/sightlines
+part turns, draft, patch, proofs/sightlines
 
 import ./grid { Grid }
 import ./shadowcast { Range }
@@ -43,13 +43,13 @@ pub type Dungeon { grid: Grid, range: Range, characters: Map<Id, Character> }
   }
 
   claim every method { @range == old @range }
-  claim every method except [set_door] { identical(@grid, old @grid) }
-  claim every method except [add, remove] { @roster() == (old self).roster() }
+  claim every method except [set_door, play] { identical(@grid, old @grid) }
+  claim every method except [add, remove, play] { @roster() == (old self).roster() }
 
   // A step works out one view, and a removal only reads a stored one. `every method` covers just
   // those that edit a dungeon, so each question has a claim of its own.
-  claim every method except [set_door] { shadowcast.cast.calls.size <= 1 }
-  claim every method except [add, move, set_door] { shadowcast.cast never called }
+  claim every method except [set_door, play] { shadowcast.cast.calls.size <= 1 }
+  claim every method except [add, move, set_door, play] { shadowcast.cast never called }
 
 spec fn Dungeon.position_of(self, id: Id) -> Tile? { @characters.get(id)?.position }
 

@@ -37,7 +37,7 @@ pub fn View.new(grid: Grid, eye: Tile, range: Range) -> View {
   View.of(cast(grid, eye, range))
 }
 
-fn View.empty() -> View {
+pub fn View.empty() -> View {
   claim every tile: Tile { not result.has(tile) and not result.depends_on(tile) }
 
   View { left: 0, top: 0, width: 0, height: 0, shades: [] }
