@@ -1,4 +1,6 @@
+import random
 import ./pictures { Picture }
+import ./plain
 
 fn at(x: Int, y: Int = 0) -> Tile { Tile { x, y } }
 
@@ -105,4 +107,94 @@ test "several doors move in one turn" {
   var dungeon = dungeon_of(".#.#.#.", [(1, at(0)), (2, at(4))])
   expect dungeon.play([opening(3), opening(1), closing(6)])
     == report(views: [change(1, gains: [2, 3, 4, 5]), change(2, gains: [0, 1, 2])])
+}
+
+// A slow model of a dungeon, whose views come from the ray tracer.
+type World { picture: Picture, range: Int, order: List<Id> = [], positions: Map<Id, Tile> = Map() }
+
+// Makes the single call for an action, and follows it in the model.
+fn World.call(edit self, edit dungeon: Dungeon, action: Action) fails Problem {
+  match action {
+    :add(id, tile) => {
+      _ = dungeon.add(id, tile)
+      @positions[id] = tile
+      @order.push(id)
+    }
+    :move(id, tile) => {
+      _ = dungeon.move(id, tile)
+      @positions[id] = tile
+    }
+    :remove(id) => {
+      _ = dungeon.remove(id)
+      @positions.swap_remove(id)
+      @order.swap_remove(@order.find(id) else panic("she was there"))
+    }
+    :set_door(door, is_open) => {
+      _ = dungeon.set_door(door, is_open)
+      @picture.marks[door.y * @picture.width + door.x] = if is_open { '.' } else { '#' }
+    }
+  }
+}
+
+const ids: List<Id> = [Int.min_value(), -1, 0, 2, 5, Int.max_value()]
+
+fn World.views(self) -> Map<Id, List<Tile>> {
+  Map.of(ids, id => (id, @positions.get(id).map(eye => plain.view(@picture, eye, @range)) else []))
+}
+
+// What the ticket says that a turn reports.
+fn expected_report(was: World, now: World) -> TurnReport {
+  (saw, sees) = (was.views(), now.views())
+  order = now.order + was.order.filter(id => not now.order.has(id))
+  TurnReport {
+    views: order.filter(id => sees[id] != saw[id]).map(id => ViewChange {
+      character: id,
+      entered: sees[id].filter(tile => not saw[id].has(tile)),
+      left: saw[id].filter(tile => not sees[id].has(tile)),
+    }),
+  }
+}
+
+fn random_action(edit rng: random.Rng, spots: [Tile]) -> Action {
+  (id, tile) = (ids[rng.below(ids.size)], spots[rng.below(spots.size)])
+  match rng.below(7) {
+    0 | 1 => :add(id, tile)
+    2 | 3 => :move(id, tile)
+    4 => :remove(id)
+    else => :set_door(tile, rng.below(2) == 0)
+  }
+}
+
+// **A turn happens whole or not at all,** and its report is exact.
+test "a turn does what single calls would, and reports what the model says" (seed: u32, range: u8) {
+  var rng = random.new(seed), world = World { picture: Picture.random(seed), range: range % 12 }
+  picture = copy world.picture
+  var dungeon = Dungeon.new(picture.width, picture.height, picture.blocking(), world.range)
+
+  // With only a few tiles in play, the actions of a turn get in each other's way.
+  tiles = picture.tiles()
+  spots = List.filled_by(2 + rng.below(14), _ => tiles[rng.below(tiles.size)]) + [at(-1)]
+  for _ in 0..8 {
+    var next = copy world, singly = copy dungeon, actions = List<Action>(), refusal: Refusal? = none
+    for _ in 0..rng.below(20) {
+      action = random_action(edit rng, spots)
+      next.call(edit singly, action) catch problem {
+        // Most bad actions are left out, or hardly any long turn would be played.
+        if rng.below(16) > 0 { continue }
+        if refusal is none { refusal = Refusal { problem, place: actions.size } }
+      }
+
+      actions.push(action)
+    }
+
+    if refusal is some(expected) {
+      before = copy dungeon
+      expect dungeon.play(actions) fails actual and actual == expected
+      expect dungeon == before and dungeon.characters.keys() == world.order
+    } else {
+      expect dungeon.play(actions) == expected_report(world, next)
+      expect dungeon == singly and dungeon.characters.keys() == next.order
+      world = next
+    }
+  }
 }
