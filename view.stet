@@ -141,6 +141,31 @@ pub fn View.list(self) -> List<Tile> {
   @without(View.empty())
 }
 
+// The indexes of the tiles that are in sight, in a list that goes row by row and may have repeats.
+// It jumps over those outside the view's rectangle, so a long list costs little more than a short
+// one.
+pub fn View.find_in(self, tiles: [Tile]) -> List<Size> {
+  var found = List<Size>(), at = count_before(tiles, @left, @top)
+  while at < tiles.size and tiles[at].y < @top + @height {
+    tile = tiles[at]
+    if @has(tile) { found.push(at) }
+
+    at += 1
+    if tile.x < @left {
+      at += count_before(tiles[at..], @left, tile.y)
+    } else if tile.x >= @left + @width {
+      at += count_before(tiles[at..], @left, tile.y + 1)
+    }
+  }
+
+  found
+}
+
+// How many tiles come before (x, y), in a list that goes row by row.
+fn count_before(tiles: [Tile], x: Int, y: Int) -> Size {
+  tiles.partition_point(tile => (tile.y, tile.x) < (y, x))
+}
+
 // A rectangle, given by its first and last columns and rows.
 data Bounds { left: Int, top: Int, right: Int, bottom: Int }
 

@@ -37,3 +37,13 @@ test "a difference lists each tile once, row by row" (
   view = View.of(Light { seen: ours, grazed: [] })
   expect view.without(View.of(Light { seen: theirs, grazed: ours })) == expected
 }
+
+test "a search finds each tile that's in sight, on every side of the rectangle" (
+  a: List<(Near, Near)>,
+  b: List<(Near, Near)>,
+) {
+  seen = tiles_at(a, 2)
+  tiles = (tiles_at(b, 0) + tiles_at(b, 4) + seen).sorted_by(tile => (tile.y, tile.x))
+  expect View.of(Light { seen, grazed: tiles_at(b, 2).first_items(1) }).find_in(tiles)
+    == List.filled_by(tiles.size, at => at).filter(at => seen.has(tiles[at]))
+}
