@@ -5,6 +5,11 @@ part of sightlines
 // What takes the place of some of the characters. An entry of none takes one off the map.
 type Patch = Map<Id, Character?>
 
+// A character as she would be after a patch.
+fn patched(patch: Patch, characters: Map<Id, Character>, id: Id) -> read Character? {
+  if patch.get(id) is some(entry) { entry } else { characters.get(id) }
+}
+
 // Applies the patch that some actions led to, and returns the one that leads back.
 fn apply(edit characters: Map<Id, Character>, take patch: Patch, actions: [Action]) -> Patch {
   var undo = Patch()

@@ -9,10 +9,17 @@ pub type Action = add(Id, Tile) | move(Id, Tile) | remove(Id) | set_door(Tile, B
 // Why a turn was refused, and the place of the action that was at fault, counting from 0.
 pub data Refusal { problem: Problem, place: Int }
 
+// Two different characters, with the lower id first.
+pub data Pair { first: Id, second: Id }
+
 // How the dungeon after a turn differs from the one before it.
 pub data TurnReport {
   // In the order of the characters after the turn, and then of those who have gone.
   views: List<ViewChange>,
+  // Those who see each other now and didn't before, by their first id and then their second.
+  met: List<Pair>,
+  // Those who saw each other before and don't now, in the same order.
+  parted: List<Pair>,
 }
 
 // Carries out all of the actions in order, or none of them.
@@ -23,9 +30,15 @@ export fn Dungeon.play(edit self, actions: [Action]) -> TurnReport fails Refusal
 
   for door in doors { @grid.set_open(door, not @grid.is_open(door)) }
   patch = look_again(places_to_look_from(@characters, draft, doors), @grid, @range)
+  parted = pairs_parted_by(patch, @characters)
   undo = apply(edit @characters, patch, actions)
 
-  TurnReport { views: view_changes(@characters, undo, @characters.keys() + gone) }
+  TurnReport {
+    views: view_changes(@characters, undo, @characters.keys() + gone),
+    // Those who have met are those who would part if the turn were undone.
+    met: pairs_parted_by(undo, @characters),
+    parted,
+  }
 }
 
 // Where the turn leaves each character whose view may have changed, or none if she's off the map.
@@ -75,4 +88,34 @@ fn view_changes(characters: Map<Id, Character>, undo: Patch, order: [Id]) -> Lis
 fn seen_only_by(one: read Character?, other: read Character?) -> List<Tile> {
   viewer = one else return []
   if other is some(rival) { viewer.view.without(rival.view) } else { viewer.view.list() }
+}
+
+// The pairs who see each other now, and wouldn't after a patch. One of each has to be in the patch,
+// and sight is mutual, so it's enough for everyone to look for those who are.
+fn pairs_parted_by(patch: Patch, characters: Map<Id, Character>) -> List<Pair> {
+  targets = patch.keys()
+    .filter_map(id => characters.get(id).map(character => (character.position, id)))
+    .sorted_by(((tile, _)) => (tile.y, tile.x))
+  tiles = targets.map(((tile, _)) => tile)
+
+  var pairs = List<Pair>()
+  for id, character in characters {
+    for at in character.view.find_in(tiles) {
+      (_, other) = targets[at]
+      if other != id and not would_see(patch, characters, id, other) {
+        pairs.push(Pair { first: min(id, other), second: max(id, other) })
+      }
+    }
+  }
+
+  // If both are in the patch, each has found the other.
+  pairs.sort_by(pair => (pair.first, pair.second))
+  pairs.dedup()
+  pairs
+}
+
+fn would_see(patch: Patch, characters: Map<Id, Character>, id: Id, other: Id) -> Bool {
+  patched(patch, characters, id) is some(viewer)
+    and patched(patch, characters, other) is some(target)
+    and viewer.view.has(target.position)
 }

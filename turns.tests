@@ -13,7 +13,13 @@ fn change(character: Id, gains: [Int] = [], loses: [Int] = []) -> ViewChange {
   ViewChange { character, entered: gains.map(x => at(x)), left: loses.map(x => at(x)) }
 }
 
-fn report(views: [ViewChange] = []) -> TurnReport { TurnReport { views } }
+fn report(views: [ViewChange] = [], met: [(Id, Id)] = [], parted: [(Id, Id)] = []) -> TurnReport {
+  TurnReport { views, met: pairs_of(met), parted: pairs_of(parted) }
+}
+
+fn pairs_of(both: [(Id, Id)]) -> List<Pair> {
+  both.map(((first, second)) => Pair { first, second })
+}
 
 fn dungeon_of(map: Str, characters: [(Id, Tile)], range: Int = 8) -> Dungeon {
   picture = Picture(map)
@@ -27,10 +33,10 @@ fn corridor() -> Dungeon { dungeon_of("..#..", [(7, at(0)), (3, at(4))]) }
 test "a turn opens a door, and the next closes it" {
   var dungeon = corridor()
   expect dungeon.play([opening(2)])
-    == report(views: [change(7, gains: [3, 4]), change(3, gains: [0, 1])])
+    == report(views: [change(7, gains: [3, 4]), change(3, gains: [0, 1])], met: [(3, 7)])
 
   expect dungeon.play([closing(2)])
-    == report(views: [change(7, loses: [3, 4]), change(3, loses: [0, 1])])
+    == report(views: [change(7, loses: [3, 4]), change(3, loses: [0, 1])], parted: [(3, 7)])
 }
 
 test "nothing that happens partway through a turn is seen" {
@@ -39,7 +45,7 @@ test "nothing that happens partway through a turn is seen" {
   expect dungeon.play([opening(2), :move(7, at(2)), :move(7, at(0)), closing(2)]) == report()
   expect dungeon.play([:add(9, at(1)), :remove(9)]) == report()
   expect dungeon.play([opening(2), :move(7, at(3)), closing(2)])
-    == report(views: [change(7, gains: [3, 4], loses: [0, 1])])
+    == report(views: [change(7, gains: [3, 4], loses: [0, 1])], met: [(3, 7)])
 }
 
 // **A turn happens whole or not at all.**
@@ -81,11 +87,16 @@ test "one who follows another keeps her in sight" {
 test "the views of those who have gone come last" {
   var dungeon = corridor()
   _ = dungeon.add(5, at(1))
-  expect dungeon.play([:remove(7), :add(2, at(4)), :move(5, at(3))]) == report(views: [
-    change(5, gains: [3, 4], loses: [0, 1]),
-    change(2, gains: [2, 3, 4]),
-    change(7, loses: [0, 1, 2]),
-  ])
+  expect dungeon.play([:remove(7), :add(2, at(4)), :move(5, at(3))])
+    == report(
+      views: [
+        change(5, gains: [3, 4], loses: [0, 1]),
+        change(2, gains: [2, 3, 4]),
+        change(7, loses: [0, 1, 2]),
+      ],
+      met: [(2, 3), (2, 5), (3, 5)],
+      parted: [(5, 7)],
+    )
 }
 
 test "one who's removed and added again is the same character, but comes last" {
@@ -93,7 +104,10 @@ test "one who's removed and added again is the same character, but comes last" {
   _ = dungeon.add(5, at(1))
   expect dungeon.play([:remove(7), :add(7, at(0))]) == report()
   expect dungeon.play([opening(2)])
-    == report(views: [change(5, gains: [3, 4]), change(3, gains: [0, 1]), change(7, gains: [3, 4])])
+    == report(
+      views: [change(5, gains: [3, 4]), change(3, gains: [0, 1]), change(7, gains: [3, 4])],
+      met: [(3, 5), (3, 7)],
+    )
 }
 
 test "a door that opens at a glancing angle leaves her view" {
@@ -106,7 +120,7 @@ test "a door that opens at a glancing angle leaves her view" {
 test "several doors move in one turn" {
   var dungeon = dungeon_of(".#.#.#.", [(1, at(0)), (2, at(4))])
   expect dungeon.play([opening(3), opening(1), closing(6)])
-    == report(views: [change(1, gains: [2, 3, 4, 5]), change(2, gains: [0, 1, 2])])
+    == report(views: [change(1, gains: [2, 3, 4, 5]), change(2, gains: [0, 1, 2])], met: [(1, 2)])
 }
 
 // A slow model of a dungeon, whose views come from the ray tracer.
@@ -142,9 +156,19 @@ fn World.views(self) -> Map<Id, List<Tile>> {
   Map.of(ids, id => (id, @positions.get(id).map(eye => plain.view(@picture, eye, @range)) else []))
 }
 
+// Each two who see each other, in order.
+fn World.pairs(self, views: Map<Id, List<Tile>>) -> List<Pair> {
+  ids.flat_map(first => ids.map(second => Pair { first, second })).filter(pair => {
+    pair.first < pair.second
+      and @positions.get(pair.second) is some(tile)
+      and views[pair.first].has(tile)
+  })
+}
+
 // What the ticket says that a turn reports.
 fn expected_report(was: World, now: World) -> TurnReport {
   (saw, sees) = (was.views(), now.views())
+  (earlier, later) = (was.pairs(saw), now.pairs(sees))
   order = now.order + was.order.filter(id => not now.order.has(id))
   TurnReport {
     views: order.filter(id => sees[id] != saw[id]).map(id => ViewChange {
@@ -152,6 +176,8 @@ fn expected_report(was: World, now: World) -> TurnReport {
       entered: sees[id].filter(tile => not saw[id].has(tile)),
       left: saw[id].filter(tile => not sees[id].has(tile)),
     }),
+    met: later.filter(pair => not earlier.has(pair)),
+    parted: earlier.filter(pair => not later.has(pair)),
   }
 }
 
