@@ -12,6 +12,10 @@ pub data Refusal { problem: Problem, place: Int }
 // Two different characters, with the lower id first.
 pub data Pair { first: Id, second: Id }
 
+// A tile that has gone from closed to open, or the reverse. Its witnesses are those on the map who
+// saw it before the turn or see it now, in the order of the characters.
+pub data DoorChange { tile: Tile, is_open: Bool, witnesses: List<Id> }
+
 // How the dungeon after a turn differs from the one before it.
 pub data TurnReport {
   // In the order of the characters after the turn, and then of those who have gone.
@@ -20,6 +24,8 @@ pub data TurnReport {
   met: List<Pair>,
   // Those who saw each other before and don't now, in the same order.
   parted: List<Pair>,
+  // Row by row.
+  doors: List<DoorChange>,
 }
 
 // Carries out all of the actions in order, or none of them.
@@ -38,6 +44,7 @@ export fn Dungeon.play(edit self, actions: [Action]) -> TurnReport fails Refusal
     // Those who have met are those who would part if the turn were undone.
     met: pairs_parted_by(undo, @characters),
     parted,
+    doors: door_changes(@characters, undo, @grid, doors),
   }
 }
 
@@ -118,4 +125,28 @@ fn would_see(patch: Patch, characters: Map<Id, Character>, id: Id, other: Id) ->
   patched(patch, characters, id) is some(viewer)
     and patched(patch, characters, other) is some(target)
     and viewer.view.has(target.position)
+}
+
+// Reports each door with its witnesses. Anyone who saw one had light on it, so she's in the patch.
+fn door_changes(
+  characters: Map<Id, Character>,
+  undo: Patch,
+  map: Grid,
+  doors: [Tile],
+) -> List<DoorChange> {
+  var changes = doors.map(tile => DoorChange { tile, is_open: map.is_open(tile), witnesses: [] })
+  for id, character in characters {
+    earlier = undo.get(id) else continue
+    for edit change in changes {
+      if has_sight_of(earlier, change.tile) or character.view.has(change.tile) {
+        change.witnesses.push(id)
+      }
+    }
+  }
+
+  changes
+}
+
+fn has_sight_of(character: read Character?, tile: Tile) -> Bool {
+  character is some(viewer) and viewer.view.has(tile)
 }

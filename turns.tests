@@ -13,8 +13,21 @@ fn change(character: Id, gains: [Int] = [], loses: [Int] = []) -> ViewChange {
   ViewChange { character, entered: gains.map(x => at(x)), left: loses.map(x => at(x)) }
 }
 
-fn report(views: [ViewChange] = [], met: [(Id, Id)] = [], parted: [(Id, Id)] = []) -> TurnReport {
-  TurnReport { views, met: pairs_of(met), parted: pairs_of(parted) }
+fn opened(x: Int, witnesses: [Id]) -> DoorChange {
+  DoorChange { tile: at(x), is_open: true, witnesses }
+}
+
+fn closed(x: Int, witnesses: [Id]) -> DoorChange {
+  DoorChange { tile: at(x), is_open: false, witnesses }
+}
+
+fn report(
+  views: [ViewChange] = [],
+  met: [(Id, Id)] = [],
+  parted: [(Id, Id)] = [],
+  doors: [DoorChange] = [],
+) -> TurnReport {
+  TurnReport { views, met: pairs_of(met), parted: pairs_of(parted), doors }
 }
 
 fn pairs_of(both: [(Id, Id)]) -> List<Pair> {
@@ -33,10 +46,16 @@ fn corridor() -> Dungeon { dungeon_of("..#..", [(7, at(0)), (3, at(4))]) }
 test "a turn opens a door, and the next closes it" {
   var dungeon = corridor()
   expect dungeon.play([opening(2)])
-    == report(views: [change(7, gains: [3, 4]), change(3, gains: [0, 1])], met: [(3, 7)])
+    == report(views: [change(7, gains: [3, 4]), change(3, gains: [0, 1])], met: [(3, 7)], doors: [
+      opened(2, [7, 3]),
+    ])
 
   expect dungeon.play([closing(2)])
-    == report(views: [change(7, loses: [3, 4]), change(3, loses: [0, 1])], parted: [(3, 7)])
+    == report(
+      views: [change(7, loses: [3, 4]), change(3, loses: [0, 1])],
+      parted: [(3, 7)],
+      doors: [closed(2, [7, 3])],
+    )
 }
 
 test "nothing that happens partway through a turn is seen" {
@@ -107,20 +126,32 @@ test "one who's removed and added again is the same character, but comes last" {
     == report(
       views: [change(5, gains: [3, 4]), change(3, gains: [0, 1]), change(7, gains: [3, 4])],
       met: [(3, 5), (3, 7)],
+      doors: [opened(2, [5, 3, 7])],
     )
 }
 
-test "a door that opens at a glancing angle leaves her view" {
+test "a door that opens at a glancing angle leaves her view, and yet she's its witness" {
   var dungeon = dungeon_of("#######\n.......", [(1, at(0, 1))])
-  expect dungeon.play([opening(4)]) == report(views: [change(1, loses: [4])])
-
-  expect dungeon.play([closing(4)]) == report(views: [change(1, gains: [4])])
+  expect dungeon.play([opening(4)])
+    == report(views: [change(1, loses: [4])], doors: [opened(4, [1])])
+  expect dungeon.play([closing(4)])
+    == report(views: [change(1, gains: [4])], doors: [closed(4, [1])])
 }
 
 test "several doors move in one turn" {
   var dungeon = dungeon_of(".#.#.#.", [(1, at(0)), (2, at(4))])
   expect dungeon.play([opening(3), opening(1), closing(6)])
-    == report(views: [change(1, gains: [2, 3, 4, 5]), change(2, gains: [0, 1, 2])], met: [(1, 2)])
+    == report(
+      views: [change(1, gains: [2, 3, 4, 5]), change(2, gains: [0, 1, 2])],
+      met: [(1, 2)],
+      doors: [opened(1, [1, 2]), opened(3, [1, 2]), closed(6, [])],
+    )
+}
+
+test "a witness may have left the door behind or just arrived, but can't have gone" {
+  var dungeon = dungeon_of("..#..#.", [(1, at(0)), (2, at(1)), (3, at(6))])
+  played = dungeon.play([:move(1, at(6)), :remove(2), :add(4, at(3)), opening(2)])
+  expect played.doors == [opened(2, [1, 4])]
 }
 
 // A slow model of a dungeon, whose views come from the ray tracer.
@@ -156,6 +187,10 @@ fn World.views(self) -> Map<Id, List<Tile>> {
   Map.of(ids, id => (id, @positions.get(id).map(eye => plain.view(@picture, eye, @range)) else []))
 }
 
+fn World.is_open(self, tile: Tile) -> Bool {
+  @picture.marks[tile.y * @picture.width + tile.x] != '#'
+}
+
 // Each two who see each other, in order.
 fn World.pairs(self, views: Map<Id, List<Tile>>) -> List<Pair> {
   ids.flat_map(first => ids.map(second => Pair { first, second })).filter(pair => {
@@ -178,6 +213,13 @@ fn expected_report(was: World, now: World) -> TurnReport {
     }),
     met: later.filter(pair => not earlier.has(pair)),
     parted: earlier.filter(pair => not later.has(pair)),
+    doors: now.picture.tiles()
+      .filter(tile => now.is_open(tile) != was.is_open(tile))
+      .map(tile => DoorChange {
+        tile,
+        is_open: now.is_open(tile),
+        witnesses: now.order.filter(id => saw[id].has(tile) or sees[id].has(tile)),
+      }),
   }
 }
 
