@@ -82,6 +82,9 @@ int main() {
   passed &= is_safe("remove", [](Dungeon &dungeon) { dungeon.remove(goblin); });
   passed &= is_safe("open_door", [](Dungeon &dungeon) { dungeon.open_door({2, 0}); });
   passed &= is_safe("close_door", [](Dungeon &dungeon) { dungeon.close_door({1, 0}); });
+  passed &= is_safe("play", [](Dungeon &dungeon) {
+    dungeon.play({Action::open_door({2, 0}), Action::add(newcomer, {1, 0}), Action::remove(goblin)});
+  });
   passed &= is_safe("view", [](Dungeon &dungeon) { dungeon.view(hero); });
   if (!passed) return 1;
   std::puts("The memory tests passed.");

@@ -27,6 +27,44 @@ struct ViewChange {
   std::vector<Tile> entered, left;
 };
 
+// One thing that happens in a turn. Each follows the rules of the Dungeon call that has its name.
+struct Action {
+  enum class Kind { add, move, remove, open_door, close_door };
+
+  static Action add(Id id, Tile position) { return {Kind::add, id, position}; }
+  static Action move(Id id, Tile position) { return {Kind::move, id, position}; }
+  static Action remove(Id id) { return {Kind::remove, id, {}}; }
+  static Action open_door(Tile door) { return {Kind::open_door, 0, door}; }
+  static Action close_door(Tile door) { return {Kind::close_door, 0, door}; }
+  static Action set_door(Tile door, bool is_open) { return is_open ? open_door(door) : close_door(door); }
+
+  Kind kind;
+  Id character;  // A door has none.
+  Tile tile;     // A removal has none.
+};
+
+// Two different characters, with the lower id first.
+struct Pair {
+  Id first, second;
+
+  friend bool operator==(Pair a, Pair b) { return a.first == b.first && a.second == b.second; }
+  friend bool operator!=(Pair a, Pair b) { return !(a == b); }
+  // This is the order of every list of pairs that the library returns.
+  friend bool operator<(Pair a, Pair b) { return a.first != b.first ? a.first < b.first : a.second < b.second; }
+};
+
+struct DoorChange {
+  Tile tile;
+  bool is_open;
+  std::vector<Id> witnesses;
+};
+
+struct TurnReport {
+  std::vector<ViewChange> views;
+  std::vector<Pair> met, parted;
+  std::vector<DoorChange> doors;
+};
+
 enum class Problem {
   bad_size = sightlines_Problem_bad_size,
   bad_range = sightlines_Problem_bad_range,
@@ -56,6 +94,12 @@ struct Refused : std::runtime_error {
   Problem problem;
 };
 
+// Thrown by a turn that was refused. `place` is that of its first bad action, counting from 0.
+struct TurnRefused : Refused {
+  TurnRefused(Problem why, std::size_t where) : Refused(why), place(where) {}
+  std::size_t place;
+};
+
 // Several threads may call the const methods at once, but nothing else may use a Dungeon during any
 // other call. One that has been moved from can only be assigned to or destroyed.
 class Dungeon {
@@ -83,6 +127,18 @@ class Dungeon {
   std::vector<ViewChange> set_door(Tile door, bool is_open) {
     const sightlines_Tile tile{door.x, door.y};
     return take(ok(sightlines_Dungeon_set_door(handle(), &tile, is_open)));
+  }
+
+  TurnReport play(const std::vector<Action> &actions) {
+    std::vector<sightlines_Action> list;
+    list.reserve(actions.size());
+    for (const Action &action : actions) list.push_back(to_c(action));
+
+    const auto result = sightlines_Dungeon_play(handle(), {list.data(), list.size()});
+    if (result.kind == sightlines_TurnReportOrRefusal_failed) {
+      throw TurnRefused(static_cast<Problem>(result.failed.problem), result.failed.place);
+    }
+    return take(result.ok);
   }
 
   std::vector<Tile> view(Id id) const {
@@ -120,6 +176,31 @@ class Dungeon {
     return result.ok;
   }
 
+  static sightlines_Action to_c(const Action &action) {
+    const sightlines_Tile tile{action.tile.x, action.tile.y};
+    sightlines_Action result{};
+    switch (action.kind) {
+      case Action::Kind::add:
+        result.kind = sightlines_Action_add;
+        result.add = {action.character, tile};
+        return result;
+      case Action::Kind::move:
+        result.kind = sightlines_Action_move;
+        result.move = {action.character, tile};
+        return result;
+      case Action::Kind::remove:
+        result.kind = sightlines_Action_remove;
+        result.remove = action.character;
+        return result;
+      case Action::Kind::open_door:
+      case Action::Kind::close_door:
+        result.kind = sightlines_Action_set_door;
+        result.set_door = {tile, action.kind == Action::Kind::open_door};
+        return result;
+    }
+    throw std::invalid_argument("not one of the kinds of action");
+  }
+
   // Frees a result at the end of the scope, even if copying it throws.
   template <typename Value>
   static std::unique_ptr<Value, void (*)(Value *)> own(Value &value, void (*drop)(Value *)) {
@@ -136,8 +217,23 @@ class Dungeon {
     return {change.character, copy(change.entered), copy(change.left)};
   }
 
+  static Pair copy(const sightlines_Pair &pair) { return {pair.first, pair.second}; }
+
+  static DoorChange copy(const sightlines_DoorChange &door) {
+    const Id *witnesses = door.witnesses.data;
+    return {{door.tile.x, door.tile.y}, door.is_open, std::vector<Id>(witnesses, witnesses + door.witnesses.size)};
+  }
+
+  template <typename Item, typename List>
+  static std::vector<Item> copy_each(const List &list) {
+    std::vector<Item> items;
+    items.reserve(list.size);
+    for (std::size_t i = 0; i < list.size; i++) items.push_back(copy(list.data[i]));
+    return items;
+  }
+
   // The dungeon has already changed, and an engine that carried on without the report would have a
-  // wrong picture from then on. So these two end the process if there's no memory to copy it to.
+  // wrong picture from then on. So these three end the process if there's no memory to copy it to.
   static ViewChange take(sightlines_ViewChange change) noexcept {
     const auto owner = own(change, sightlines_drop_ViewChange);
     return copy(change);
@@ -145,10 +241,13 @@ class Dungeon {
 
   static std::vector<ViewChange> take(sightlines_ViewChangeList list) noexcept {
     const auto owner = own(list, sightlines_drop_ViewChangeList);
-    std::vector<ViewChange> changes;
-    changes.reserve(list.size);
-    for (std::size_t i = 0; i < list.size; i++) changes.push_back(copy(list.data[i]));
-    return changes;
+    return copy_each<ViewChange>(list);
+  }
+
+  static TurnReport take(sightlines_TurnReport report) noexcept {
+    const auto owner = own(report, sightlines_drop_TurnReport);
+    return {copy_each<ViewChange>(report.views), copy_each<Pair>(report.met), copy_each<Pair>(report.parted),
+            copy_each<DoorChange>(report.doors)};
   }
 
   sightlines_Dungeon *handle() const { return static_cast<sightlines_Dungeon *>(handle_.get()); }

@@ -3,6 +3,7 @@
 #include <chrono>
 #include <cstdio>
 #include <cstdlib>
+#include <map>
 #include <set>
 #include <string>
 #include <thread>
@@ -13,6 +14,7 @@
 using namespace sightlines;
 using Tiles = std::vector<Tile>;
 using Ids = std::vector<Id>;
+using Pairs = std::vector<Pair>;
 
 #define EXPECT(...) expect((__VA_ARGS__), #__VA_ARGS__, __LINE__)
 
@@ -111,11 +113,56 @@ static void a_refusal_says_why() {
   EXPECT(says(Problem::id_in_use, "another character"));
 }
 
+// The ids use all 64 bits, and the door isn't on the diagonal.
+static void a_turn_reports_all_four_lists() {
+  constexpr Id a = INT64_MAX, b = INT64_MIN, c = Id{1} << 32;
+  Dungeon dungeon(5, 1, {0, 0, 1, 0, 0}, 8);
+  TurnReport report = dungeon.play({Action::add(a, {0, 0}), Action::add(b, {4, 0}), Action::add(c, {1, 0})});
+  EXPECT(characters_in(report.views) == Ids{a, b, c} && report.views[0].entered == Tiles{{0, 0}, {1, 0}, {2, 0}});
+  EXPECT(report.met == Pairs{{c, a}} && report.parted.empty() && report.doors.empty());
+
+  report = dungeon.play({Action::open_door({2, 0}), Action::move(c, {3, 0}), Action::remove(a)});
+  EXPECT(characters_in(report.views) == Ids{c, b, a} && report.views[2].left == Tiles{{0, 0}, {1, 0}, {2, 0}});
+  EXPECT(report.met == Pairs{{b, c}} && report.parted == Pairs{{c, a}} && report.doors.size() == 1);
+  EXPECT(report.doors[0].tile == Tile{2, 0} && report.doors[0].is_open && report.doors[0].witnesses == Ids{c, b});
+
+  report = dungeon.play({Action::close_door({2, 0}), Action::set_door({0, 0}, false)});
+  EXPECT(report.doors.size() == 2 && !report.doors[0].is_open && !report.doors[1].is_open);
+
+  report = dungeon.play({});
+  EXPECT(report.views.empty() && report.met.empty() && report.parted.empty() && report.doors.empty());
+}
+
+static void a_refused_turn_says_why_and_where() {
+  Dungeon dungeon(3, 1, {0, 1, 1}, 8);
+  dungeon.add(hero, {0, 0});
+  const auto is_refused_last = [&](Problem problem, Action action) {
+    try {
+      dungeon.play({Action::open_door({1, 0}), Action::add(goblin, {1, 0}), action});
+    } catch (const TurnRefused &refused) {
+      return refused.problem == problem && refused.place == 2;
+    }
+    return false;
+  };
+  EXPECT(is_refused_last(Problem::id_in_use, Action::add(goblin, {0, 0})));
+  EXPECT(is_refused_last(Problem::blocked, Action::move(hero, {2, 0})));
+  EXPECT(is_refused_last(Problem::off_map, Action::move(hero, {std::int64_t{1} << 32, 0})));
+  EXPECT(is_refused_last(Problem::occupied, Action::close_door({1, 0})));
+  EXPECT(is_refused(Problem::unknown_character, [&] { dungeon.play({Action::remove(goblin)}); }));
+  EXPECT(dungeon.view(hero) == Tiles{{0, 0}, {1, 0}} && dungeon.in_sight_of(hero).empty());
+}
+
 // The other tests lean on these operators.
 static void tiles_compare_row_by_row() {
   EXPECT(Tile{1, 2} == Tile{1, 2} && !(Tile{1, 2} != Tile{1, 2}) && !(Tile{1, 2} < Tile{1, 2}));
   EXPECT(Tile{1, 2} != Tile{0, 2} && Tile{1, 2} != Tile{1, 0});
   EXPECT(Tile{9, 0} < Tile{0, 1} && Tile{0, 1} < Tile{1, 1});
+}
+
+static void pairs_compare_by_first_id_then_second() {
+  EXPECT(Pair{1, 2} == Pair{1, 2} && !(Pair{1, 2} != Pair{1, 2}) && !(Pair{1, 2} < Pair{1, 2}));
+  EXPECT(Pair{1, 2} != Pair{0, 2} && Pair{1, 2} != Pair{1, 3});
+  EXPECT(Pair{0, 9} < Pair{1, 2} && Pair{1, 2} < Pair{1, 3});
 }
 
 static void a_dungeon_can_be_moved() {
@@ -183,6 +230,56 @@ static void a_long_game_stays_fresh_and_fair(unsigned seed, int range) {
   }
 }
 
+// An engine plays only turns, and knows only what their reports say. It has to agree with a second
+// dungeon, which gets the same actions as single calls.
+static void an_engine_can_follow_turns_by_their_reports(unsigned seed, int range) {
+  constexpr Id count = 40;
+  Level level(45, 25, seed);
+  Dungeon dungeon = level.dungeon(range), singly = level.dungeon(range);
+  std::map<Id, Tile> positions;
+  std::vector<std::set<Tile>> views(count);
+  std::set<Pair> in_sight;
+
+  for (int turn = 0; turn < 60; turn++) {
+    std::vector<Action> actions;
+    for (int left = level.below(turn % 2 ? 4 : 80); left > 0; left--) {
+      const Id id = level.below(count);
+      const Tile door = level.doors[level.below(level.doors.size())];
+      if (!positions.count(id)) {
+        singly.add(id, positions[id] = level.random_floor());
+        actions.push_back(Action::add(id, positions[id]));
+      } else if (level.below(10) == 0) {
+        singly.remove(id);
+        positions.erase(id);
+        actions.push_back(Action::remove(id));
+      } else if (level.below(4) > 0) {
+        singly.move(id, positions[id] = level.random_step(positions[id]));
+        actions.push_back(Action::move(id, positions[id]));
+      } else if (!is_refused(Problem::occupied, [&] { singly.set_door(door, !level.is_open(door)); })) {
+        level[door] = level.is_open(door) ? Level::closed_door : Level::open_door;
+        actions.push_back(Action::set_door(door, level.is_open(door)));
+      }
+    }
+
+    const TurnReport report = dungeon.play(actions);
+    for (Pair pair : report.met) EXPECT(in_sight.insert(pair).second);
+    for (Pair pair : report.parted) EXPECT(in_sight.erase(pair) == 1);
+    for (const ViewChange &change : report.views) {
+      for (Tile tile : change.entered) EXPECT(views[change.character].insert(tile).second);
+      for (Tile tile : change.left) EXPECT(views[change.character].erase(tile) == 1);
+    }
+
+    std::set<Pair> expected;
+    for (Id id = 0; id < count; id++) {
+      EXPECT(Tiles(views[id].begin(), views[id].end()) == (positions.count(id) ? singly.view(id) : Tiles{}));
+      if (!positions.count(id)) continue;
+      EXPECT(dungeon.in_sight_of(id) == singly.in_sight_of(id));
+      for (Id other : singly.in_sight_of(id)) expected.insert({std::min(id, other), std::max(id, other)});
+    }
+    EXPECT(in_sight == expected);
+  }
+}
+
 // Times a door that's walled in, on a map of scattered pillars. It takes the best of many tries, so
 // that a busy machine doesn't count.
 static auto time_an_unlit_door(unsigned pillars_percent, int range) {
@@ -239,10 +336,14 @@ int main() {
   a_crowd_is_listed_whole_and_in_order();
   each_refusal_is_thrown();
   a_refusal_says_why();
+  a_turn_reports_all_four_lists();
+  a_refused_turn_says_why_and_where();
   tiles_compare_row_by_row();
+  pairs_compare_by_first_id_then_second();
   a_dungeon_can_be_moved();
   for (unsigned seed = 0; seed < 4; seed++) {
     for (int range : {3, 12, INT32_MAX}) a_long_game_stays_fresh_and_fair(seed, range);
+    for (int range : {3, 12, INT32_MAX}) an_engine_can_follow_turns_by_their_reports(seed, range);
   }
   an_unlit_door_is_quick_however_far_they_see();
   threads_can_read_one_dungeon_at_once();
