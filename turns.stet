@@ -101,7 +101,7 @@ fn seen_only_by(one: read Character?, other: read Character?) -> List<Tile> {
 // and sight is mutual, so it's enough for everyone to look for those who are.
 fn pairs_parted_by(patch: Patch, characters: Map<Id, Character>) -> List<Pair> {
   targets = patch.keys()
-    .filter_map(id => characters.get(id).map(character => (character.position, id)))
+    .filter_map(id => (try characters.get(id)?.position, id))
     .sorted_by(((tile, _)) => (tile.y, tile.x))
   tiles = targets.map(((tile, _)) => tile)
 

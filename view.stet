@@ -145,6 +145,11 @@ pub fn View.list(self) -> List<Tile> {
 // It jumps over those outside the view's rectangle, so a long list costs little more than a short
 // one.
 pub fn View.find_in(self, tiles: [Tile]) -> List<Size> {
+  // In a small turn, nearly every view misses all of the list's rows. One test of that is easy for
+  // the processor to predict, where a search isn't.
+  (first, last) = (tiles.first() else return [], tiles.last() else return [])
+  if max(first.y, @top) > min(last.y, @top + @height - 1) { return [] }
+
   var found = List<Size>(), at = count_before(tiles, @left, @top)
   while at < tiles.size and tiles[at].y < @top + @height {
     tile = tiles[at]

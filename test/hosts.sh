@@ -21,6 +21,6 @@ $out/memory_tests
 compile demo -O1
 $out/demo | diff hosts/cpp/demo.expected -
 
-# This runs the largest maps and ranges.
+# This runs the largest maps and ranges, and checks the speed of turns.
 compile bench -O2
 $out/bench

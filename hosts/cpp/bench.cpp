@@ -1,4 +1,6 @@
-// Times steps and doors through the C++ interface, from a game's size up to far beyond it.
+// Times steps, doors and turns through the C++ interface, from a game's size up to far beyond it. It
+// fails if turns are slower than NOTES.md allows.
+#include <algorithm>
 #include <chrono>
 #include <cstdio>
 
@@ -34,6 +36,52 @@ static void measure(const char *name, Level level, int count, int range, int tur
   });
   std::printf("%-6s %4d x %-4d %5d characters, range %4d: %9.1f us a step, %9.1f us a door\n", name, level.width,
               level.height, count, range, step, door);
+}
+
+struct TurnTimes {
+  double singly = 1e18, all_step = 1e18, one_steps = 1e18, one_door = 1e18;
+};
+
+// Times turns among 10,000 characters with a range of 12. Each time is the best of several rounds, so
+// that a busy machine doesn't count.
+static TurnTimes measure_turns(const char *name, Level level) {
+  constexpr Id count = 10'000;
+  Dungeon dungeon = level.dungeon(12), singly = level.dungeon(12);
+  std::vector<Tile> positions;
+  for (Id id = 0; id < count; id++) {
+    positions.push_back(level.random_floor());
+    dungeon.add(id, positions[id]);
+    singly.add(id, positions[id]);
+  }
+
+  const auto step = [&](Id id) { return Action::move(id, positions[id] = level.random_step(positions[id])); };
+  const auto time = [](double &best, int times, auto call) { best = std::min(best, microseconds_each(times, call)); };
+  TurnTimes times;
+
+  // Doors go first, since nobody starts in a doorway.
+  for (int round = 0; round < 10; round++) {
+    time(times.one_door, 20, [&](int) {
+      const Tile tile = level.doors[level.below(level.doors.size())];
+      level[tile] = level.is_open(tile) ? Level::closed_door : Level::open_door;
+      dungeon.play({Action::set_door(tile, level.is_open(tile))});
+    });
+  }
+  for (Tile door : level.doors) singly.set_door(door, level.is_open(door));
+
+  for (int round = 0; round < 10; round++) {
+    std::vector<Action> steps;
+    for (Id id = 0; id < count; id++) steps.push_back(step(id));
+    time(times.singly, 1, [&](int) {
+      for (const Action &action : steps) singly.move(action.character, action.tile);
+    });
+    time(times.all_step, 1, [&](int) { dungeon.play(steps); });
+    time(times.one_steps, 20, [&](int) { dungeon.play({step(level.below(count))}); });
+  }
+
+  std::printf("%-6s %4d x %-4d turns: %.1f ms if all step (%.1f ms as single calls), %.0f us a step, %.0f us a door\n",
+              name, level.width, level.height, times.all_step / 1000, times.singly / 1000, times.one_steps,
+              times.one_door);
+  return times;
 }
 
 // Takes away everything but the doors and the outer wall, so that views are as large as they get.
@@ -79,4 +127,12 @@ int main() {
   measure("field", opened_up(Level(1001, 1001, 1)), 4, 2000, 50);
   measure_corridor("hall", false);
   measure_corridor("cross", true);
+
+  const TurnTimes times = measure_turns("rooms", Level(1001, 1001, 1));
+  if (times.all_step > 3 * times.singly || times.one_steps >= 500) {
+    std::fputs("Turns are too slow.\n", stderr);
+    return 1;
+  }
+  measure_turns("rooms", Level(100'001, 11, 1));
+  measure_turns("rooms", Level(201, 201, 1));
 }
