@@ -1,4 +1,4 @@
-// Generates a dungeon, and prints what the hero sees as she opens a door and steps into it.
+// Generates a dungeon, and plays a few turns in which the hero opens a door, looks in and shuts it.
 #include <algorithm>
 #include <charconv>
 #include <cstring>
@@ -6,18 +6,20 @@
 #include <map>
 #include <set>
 #include <string>
+#include <utility>
 
 #include "level.hpp"
 
 using namespace sightlines;
 
-constexpr Id hero = 0;
+constexpr Id hero = 0, last_goblin = 20;
 
 struct Game {
   Level level;
   Dungeon dungeon;
   std::map<Id, Tile> positions;
   std::map<Id, std::set<Tile>> views;  // These are kept up to date from the reports alone.
+  std::vector<Action> actions;
 
   Game(unsigned seed, int range) : level(49, 17, seed), dungeon(level.dungeon(range)) {}
 
@@ -26,15 +28,44 @@ struct Game {
     for (Tile tile : change.left) views[change.character].erase(tile);
   }
 
-  void add(Id id, Tile tile) {
-    apply(dungeon.add(id, tile));
-    positions[id] = tile;
+  // These three note an action on the engine's own map, and add it to the next turn.
+  void add(Id id, Tile tile) { actions.push_back(Action::add(id, positions[id] = tile)); }
+  void move(Id id, Tile tile) { actions.push_back(Action::move(id, positions[id] = tile)); }
+
+  void set_door(Tile door, bool is_open) {
+    level[door] = is_open ? Level::open_door : Level::closed_door;
+    actions.push_back(Action::set_door(door, is_open));
   }
 
-  void report(const ViewChange &change) {
-    apply(change);
-    std::cout << "  " << letter(change.character) << ": " << change.entered.size() << " tiles entered the view, and "
-              << change.left.size() << " left it.\n";
+  TurnReport play_turn() {
+    const TurnReport report = dungeon.play(std::exchange(actions, {}));
+    for (const ViewChange &change : report.views) apply(change);
+    return report;
+  }
+
+  static void print(const TurnReport &report) {
+    for (const ViewChange &change : report.views) {
+      std::cout << "  " << letter(change.character) << ": " << change.entered.size() << " tiles entered the view, and "
+                << change.left.size() << " left it.\n";
+    }
+    print("Met", report.met);
+    print("Parted", report.parted);
+    for (const DoorChange &door : report.doors) {
+      std::cout << "  Saw the door at (" << door.tile.x << ", " << door.tile.y << ") "
+                << (door.is_open ? "open:" : "close:");
+      print(door.witnesses);
+    }
+  }
+
+  static void print(const char *title, const std::vector<Pair> &pairs) {
+    std::cout << "  " << title << ':' << (pairs.empty() ? " nobody" : "");
+    for (Pair pair : pairs) std::cout << ' ' << letter(pair.first) << '-' << letter(pair.second);
+    std::cout << '\n';
+  }
+
+  static void print(const std::vector<Id> &ids) {
+    for (Id id : ids) std::cout << ' ' << letter(id);
+    std::cout << (ids.empty() ? " nobody\n" : "\n");
   }
 
   static char letter(Id id) { return id == hero ? '@' : char('a' + id - 1); }
@@ -52,10 +83,9 @@ struct Game {
 
     std::cout << '\n';
     for (const std::string &row : rows) std::cout << "    " << row << '\n';
-    const std::vector<Id> others = dungeon.in_sight_of(viewer);
-    std::cout << "\n  " << letter(viewer) << " sees, and is seen by:" << (others.empty() ? " nobody" : "");
-    for (Id id : others) std::cout << ' ' << letter(id);
-    std::cout << "\n\n";
+    std::cout << "\n  " << letter(viewer) << " sees, and is seen by:";
+    print(dungeon.in_sight_of(viewer));
+    std::cout << '\n';
   }
 
   void draw_map() const {
@@ -78,8 +108,9 @@ static void play(unsigned seed, int range) {
   Game game(seed, range);
   const Tile door = game.level.doors[game.level.below(game.level.doors.size())];
   const Tile west{door.x - 1, door.y}, north{door.x, door.y - 1};
-  game.add(hero, game.level.is_open(west) ? west : north);
-  for (Id goblin = 1; goblin <= 20; goblin++) {
+  const Tile start = game.level.is_open(west) ? west : north;
+  game.add(hero, start);
+  for (Id goblin = 1; goblin <= last_goblin; goblin++) {
     Tile tile = game.level.random_floor();
     while (game.mark_at(tile) != Level::floor) tile = game.level.random_floor();
     game.add(goblin, tile);
@@ -87,23 +118,34 @@ static void play(unsigned seed, int range) {
 
   std::cout << "Dungeon " << seed << ". The hero is @, goblins are letters, and + is a closed door.\n\n";
   game.draw_map();
+  std::cout << "\nEveryone arrives.\n";
+  Game::print("Met", game.play_turn().met);
   std::cout << "\nShe stands at a door, and can see " << range << " tiles.\n";
   game.draw_view(hero);
 
   std::cout << "She nudges it open.\n";
-  game.level[door] = Level::open_door;
-  for (const ViewChange &change : game.dungeon.open_door(door)) game.report(change);
+  game.set_door(door, true);
+  Game::print(game.play_turn());
   game.draw_view(hero);
 
   std::cout << "She steps into the doorway.\n";
-  game.positions[hero] = door;
-  game.report(game.dungeon.move(hero, door));
+  game.move(hero, door);
+  Game::print(game.play_turn());
   game.draw_view(hero);
 
   if (const std::vector<Id> goblins = game.dungeon.in_sight_of(hero); !goblins.empty()) {
     std::cout << "This is what goblin " << Game::letter(goblins[0]) << " sees.\n";
     game.draw_view(goblins[0]);
   }
+
+  std::cout << "She steps back and shuts the door, and then each goblin takes a step.\n";
+  game.move(hero, start);
+  game.set_door(door, false);
+  for (Id goblin = 1; goblin <= last_goblin; goblin++) {
+    game.move(goblin, game.level.random_step(game.positions[goblin]));
+  }
+  Game::print(game.play_turn());
+  game.draw_view(hero);
 }
 
 static bool read_number(const char *text, int &number) {
