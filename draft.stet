@@ -11,8 +11,19 @@ type Draft {
 }
 
 fn Dungeon.draft(self, actions: [Action]) -> Draft fails Refusal {
+  claim if succeeds {
+    @allows(actions) and result.follows(self, actions) and result.is_sound(self)
+  }
+
+  claim if fails refusal { @refuses(actions, refusal) }
+
   var draft = Draft {}
   for place, action in actions {
+    invariant @allows(actions[..place])
+      and draft.follows(self, actions[..place])
+      and draft.is_sound(self)
+
+    proof draft.objects_rightly(self, actions[..place], action)
     if draft.objection(self, action) is some(problem) { fail Refusal { problem, place } }
     draft.record(action)
   }
@@ -58,6 +69,12 @@ fn Draft.is_occupied(self, dungeon: Dungeon, tile: Tile) -> Bool {
 
 // The doors that don't end up as they are on this map, row by row.
 fn Draft.changed_doors(self, map: Grid) -> List<Tile> {
+  claim every tile: Tile {
+    result.has(tile) == (@doors.get(tile) is some(is_open) and is_open != map.is_open(tile))
+  }
+
+  claim is_row_by_row(result)
+
   @doors.keys()
     .filter(door => @doors.get(door) != map.is_open(door))
     .sorted_by(door => (door.y, door.x))

@@ -12,26 +12,121 @@ fn patched(patch: Patch, characters: Map<Id, Character>, id: Id) -> read Charact
 
 // Applies the patch that some actions led to, and returns the one that leads back.
 fn apply(edit characters: Map<Id, Character>, take patch: Patch, actions: [Action]) -> Patch {
-  var undo = Patch()
-  for id, _ in patch { undo[id] = take_out(edit characters, id) }
-
-  // The order depends on each arrival and removal, even of someone who didn't stay.
-  for action in actions {
-    if action is :add(id, position) { characters[id] = Character.stand_in(position) }
-    if action is :remove(id) { characters.swap_remove(id) }
+  proved require every id: Id {
+    if is_named(id, actions) { patch.has(id) }
   }
 
-  for id, entry in take patch {
-    if take entry is some(character) { characters[id] = character }
+  proved require every id: Id {
+    if patch.get(id) is some(entry) {
+      (entry is none) == (position_after(characters.get(id)?.position, actions, id) is none)
+    }
+  }
+
+  claim characters.keys() == roster_after((old characters).keys(), actions)
+  claim every id: Id {
+    identical(characters.get(id), patched(old patch, old characters, id))
+  }
+
+  claim every id: Id { result.has(id) == (old patch).has(id) }
+  claim every id: Id {
+    identical(patched(result, characters, id), (old characters).get(id))
+  }
+
+  undo = take_out(edit characters, patch)
+  reorder(edit characters, actions)
+  put_in(edit characters, patch)
+  undo
+}
+
+// Returns the characters that a patch replaces, and leaves stand-ins to keep their places in the
+// order.
+fn take_out(edit characters: Map<Id, Character>, patch: Patch) -> Patch {
+  claim characters.keys() == (old characters).keys()
+  claim every id: Id {
+    characters.get(id)?.position == (old characters).get(id)?.position
+  }
+
+  claim every id: Id { result.has(id) == patch.has(id) }
+  claim every id: Id {
+    identical(patched(result, characters, id), (old characters).get(id))
+  }
+
+  var undo = Patch()
+  for id, _ in patch {
+    invariant characters.keys() == (old characters).keys()
+    invariant every other: Id {
+      characters.get(other)?.position == (old characters).get(other)?.position
+    }
+
+    invariant every other: Id {
+      undo.has(other) == (patch.has(other) and not _rest.has(other))
+    }
+
+    invariant every other: Id {
+      identical(patched(undo, characters, other), (old characters).get(other))
+    }
+
+    undo[id] = if characters.get(id)?.position is some(position) {
+      characters.put(id, Character.stand_in(position))
+    } else {
+      none
+    }
   }
 
   undo
 }
 
-// Returns a character, and leaves a stand-in to keep her place in the order.
-fn take_out(edit characters: Map<Id, Character>, id: Id) -> Character? {
-  position = try characters.get(id)?.position
-  characters.put(id, Character.stand_in(position))
+// Makes each arrival and removal, since even someone who doesn't stay can change the order.
+fn reorder(edit characters: Map<Id, Character>, actions: [Action]) {
+  claim characters.keys() == roster_after((old characters).keys(), actions)
+  claim every id: Id {
+    characters.has(id)
+      == (position_after((old characters).get(id)?.position, actions, id) is not none)
+  }
+
+  claim every id: Id {
+    is_named(id, actions) or identical(characters.get(id), (old characters).get(id))
+  }
+
+  for at, action in actions {
+    invariant characters.keys() == roster_after((old characters).keys(), actions[..at])
+    invariant every id: Id {
+      characters.has(id)
+        == (position_after((old characters).get(id)?.position, actions[..at], id) is not none)
+    }
+
+    invariant every id: Id {
+      is_named(id, actions) or identical(characters.get(id), (old characters).get(id))
+    }
+
+    if action is :add(id, position) { characters[id] = Character.stand_in(position) }
+    if action is :remove(id) { characters.swap_remove(id) }
+  }
+}
+
+// Puts a patch's characters in the places of their stand-ins.
+fn put_in(edit characters: Map<Id, Character>, take patch: Patch) {
+  proved require every id, entry in patch { characters.has(id) == (entry is not none) }
+  claim characters.keys() == (old characters).keys()
+  claim every id: Id {
+    identical(characters.get(id), patched(old patch, old characters, id))
+  }
+
+  for at, (id, entry) in take patch.into_list() {
+    invariant characters.keys() == (old characters).keys()
+    invariant every other: Id {
+      identical(
+        characters.get(other),
+        if (old patch).position(other) is some(done) and done < at {
+          patched(old patch, old characters, other)
+        } else {
+          (old characters).get(other)
+        },
+      )
+    }
+
+    if take entry is some(character) { characters[id] = character }
+  }
 }
 
 fn Character.stand_in(position: Tile) -> Character { Character { position, view: View.empty() } }

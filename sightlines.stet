@@ -5,7 +5,7 @@ pub module
 // A panic would end the game, so every index and sum in the library has to be proved.
 must not panic
 
-part turns, draft, patch, proofs/sightlines
+part turns, draft, patch, replay, proofs/sightlines, proofs/turns
 
 import ./grid { Grid }
 import ./shadowcast { Range }
@@ -267,7 +267,7 @@ export fn Dungeon.set_door(edit self, door: Tile, is_open: Bool) -> List<ViewCha
     character.view.depends_on(door) or character.view.is_fresh(@grid, character.position, @range)
   } by {
     if not character.view.depends_on(door) {
-      character.view.stays_fresh(old @grid, @grid, door, character.position, @range)
+      character.view.stays_fresh(old @grid, @grid, character.position, @range)
     }
   }
 

@@ -30,12 +30,23 @@ pub data TurnReport {
 
 // Carries out all of the actions in order, or none of them.
 export fn Dungeon.play(edit self, actions: [Action]) -> TurnReport fails Refusal {
+  // **A turn happens whole or not at all.**
+  claim if fails refusal {
+    (old self).refuses(actions, refusal) and identical(self, old self)
+  }
+
+  claim if succeeds {
+    (old self).allows(actions) and @results_from(old self, actions)
+  }
+
   draft = @draft(actions)
   doors = draft.changed_doors(@grid)
   gone = @characters.keys().filter(id => draft.removes(id))
 
-  for door in doors { @grid.set_open(door, not @grid.is_open(door)) }
-  patch = look_again(places_to_look_from(@characters, draft, doors), @grid, @range)
+  swing(edit @grid, doors)
+  places = places_to_look_from(@characters, draft, doors)
+  patch = look_again(places, @grid, @range)
+  proof patch_is_right(old self, draft, doors, @grid, places, patch)
   parted = pairs_parted_by(patch, @characters)
   undo = apply(edit @characters, patch, actions)
 
@@ -48,14 +59,43 @@ export fn Dungeon.play(edit self, actions: [Action]) -> TurnReport fails Refusal
   }
 }
 
+// Opens each of these doors that's closed, and closes each that's open.
+fn swing(edit map: Grid, doors: [Tile]) {
+  proved require is_row_by_row(doors) and every door in doors { map.contains(door) }
+  claim map.width == old map.width and map.height == old map.height
+  claim every tile: Tile {
+    map.is_open(tile) == ((old map).is_open(tile) != doors.has(tile))
+  }
+
+  for at, door in doors {
+    invariant map.width == old map.width and map.height == old map.height
+    invariant every tile: Tile {
+      map.is_open(tile) == ((old map).is_open(tile) != doors[..at].has(tile))
+    }
+
+    map.set_open(door, not map.is_open(door))
+  }
+}
+
 // Where the turn leaves each character whose view may have changed, or none if she's off the map.
 fn places_to_look_from(
   characters: Map<Id, Character>,
   draft: Draft,
   doors: [Tile],
 ) -> Map<Id, Tile?> {
+  claim lists_places(result, characters, draft, doors)
+
   var places = copy draft.places
   for id, character in characters {
+    invariant every other: Id {
+      places.get(other)
+        == if _rest.has(other) {
+          draft.places.get(other)
+        } else {
+          place_to_look_from(characters, draft, doors, other)
+        }
+    }
+
     if doors.any(door => character.view.depends_on(door)) and not draft.places.has(id) {
       places[id] = character.position
     }
@@ -66,6 +106,12 @@ fn places_to_look_from(
 
 // Works out one view for each of these characters who's on the map.
 fn look_again(places: Map<Id, Tile?>, map: Grid, range: Range) -> Patch {
+  proved require every _, place in places {
+    if place is some(position) { map.is_open(position) }
+  }
+
+  claim looks_from(result, places, map, range)
+
   var patch = Patch()
   for id, place in places {
     patch[id] = place.map(position => Character { position, view: View(map, position, range) })

@@ -97,11 +97,17 @@ pub fn View.has(self, tile: Tile) -> Bool { @shade(tile) == :seen }
 // Whether opening or closing a tile could change this view. Only one that light falls on can.
 pub fn View.depends_on(self, tile: Tile) -> Bool { @shade(tile) != :dark }
 
-pub proof fn View.stays_fresh(self, was: Grid, now: Grid, door: Tile, eye: Tile, range: Range) {
-  require now.matches_except(was, door), @is_fresh(was, eye, range), not @depends_on(door)
+pub proof fn View.stays_fresh(self, was: Grid, now: Grid, eye: Tile, range: Range) {
+  require now.width == was.width, now.height == was.height, @is_fresh(was, eye, range)
+  require every tile: Tile {
+    if @depends_on(tile) {
+      now.is_open_at(tile.x, tile.y) == was.is_open_at(tile.x, tile.y)
+    }
+  }
+
   claim @is_fresh(now, eye, range)
 
-  sight.unlit_door_changes_nothing(was, now, door, eye, range)
+  sight.unlit_doors_change_nothing(was, now, eye, range)
 }
 
 // Whether a list goes row by row, and from west to east in each row, with no tile twice.

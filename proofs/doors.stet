@@ -3,8 +3,17 @@
 
 part of sight
 
-pub proof fn unlit_door_changes_nothing(was: Grid, now: Grid, door: Tile, eye: Tile, range: Int) {
-  require now.matches_except(was, door), not is_exposed(was, eye, range, door)
+// Whether a map has changed only where no light fell.
+pub spec fn differs_in_the_dark(was: Grid, now: Grid, eye: Tile, range: Int) -> Bool {
+  now.width == was.width and now.height == was.height and every tile: Tile {
+    if is_exposed(was, eye, range, tile) {
+      now.is_open_at(tile.x, tile.y) == was.is_open_at(tile.x, tile.y)
+    }
+  }
+}
+
+pub proof fn unlit_doors_change_nothing(was: Grid, now: Grid, eye: Tile, range: Int) {
+  require differs_in_the_dark(was, now, eye, range)
   claim every tile: Tile {
     is_visible(now, eye, range, tile) == is_visible(was, eye, range, tile)
       and is_exposed(now, eye, range, tile) == is_exposed(was, eye, range, tile)
@@ -14,7 +23,7 @@ pub proof fn unlit_door_changes_nothing(was: Grid, now: Grid, door: Tile, eye: T
         is_seen_in(now, eye, quadrant, tile) == is_seen_in(was, eye, quadrant, tile)
           and is_lit_in(now, eye, quadrant, tile) == is_lit_in(was, eye, quadrant, tile)
       } by {
-        keeps_its_light(was, now, door, eye, range, quadrant, tile)
+        keeps_its_light(was, now, eye, range, quadrant, tile)
       }
     }
   }
@@ -23,13 +32,12 @@ pub proof fn unlit_door_changes_nothing(was: Grid, now: Grid, door: Tile, eye: T
 proof fn keeps_its_light(
   was: Grid,
   now: Grid,
-  door: Tile,
   eye: Tile,
   range: Int,
   quadrant: Quadrant,
   tile: Tile,
 ) {
-  require now.matches_except(was, door), not is_exposed(was, eye, range, door)
+  require differs_in_the_dark(was, now, eye, range)
   require is_within(was, eye, range, tile)
   claim is_lit_in(now, eye, quadrant, tile) == is_lit_in(was, eye, quadrant, tile)
   claim is_seen_in(now, eye, quadrant, tile) == is_seen_in(was, eye, quadrant, tile)
@@ -41,7 +49,7 @@ proof fn keeps_its_light(
         ray.reaches(now, eye, quadrant, depth) == ray.reaches(was, eye, quadrant, depth)
       }
     } by {
-      keeps_its_path(was, now, door, eye, range, quadrant, ray, depth)
+      keeps_its_path(was, now, eye, range, quadrant, ray, depth)
     }
 
     hits_its_aim(depth, column, true)
@@ -49,18 +57,17 @@ proof fn keeps_its_light(
   }
 }
 
-// If a ray met the door on its way to a tile within range, it would have lit the door.
+// If a ray met a door on its way to a tile within range, it would have lit the door.
 proof fn keeps_its_path(
   was: Grid,
   now: Grid,
-  door: Tile,
   eye: Tile,
   range: Int,
   quadrant: Quadrant,
   ray: Ray,
   depth: Int,
 ) {
-  require now.matches_except(was, door), not is_exposed(was, eye, range, door)
+  require differs_in_the_dark(was, now, eye, range)
   require depth >= 1, depth * depth + ray.column(depth) * ray.column(depth) <= range * range
   decreases depth
   claim ray.reaches(now, eye, quadrant, depth) == ray.reaches(was, eye, quadrant, depth)
@@ -69,12 +76,19 @@ proof fn keeps_its_path(
     row = depth - 1
     column = ray.column(row)
     moves_outward(ray, row, depth)
-    keeps_its_path(was, now, door, eye, range, quadrant, ray, row)
+    keeps_its_path(was, now, eye, range, quadrant, ray, row)
     if ray.reaches(was, eye, quadrant, row) {
-      // The ray lights this tile, which is within range. So it isn't a door that's on the map.
+      // The ray lights this tile, which is within range. So it isn't a door that has moved.
       prove is_lit(was, eye, quadrant, row, column)
-      if quadrant.depth_of(eye, door) == row and quadrant.column_of(eye, door) == column {
-        prove not was.contains(door)
+      (x, y) = match quadrant {
+        :north => (eye.x + column, eye.y - row)
+        :east => (eye.x + row, eye.y + column)
+        :south => (eye.x + column, eye.y + row)
+        :west => (eye.x - row, eye.y + column)
+      }
+
+      if 0 <= x < was.width and 0 <= y < was.height {
+        prove is_exposed(was, eye, range, Tile { x, y })
       }
     }
   }

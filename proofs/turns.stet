@@ -1,0 +1,115 @@
+// The terms and lemmas that the proofs of a turn use.
+
+part of sightlines
+
+spec fn Action.names(self, id: Id) -> Bool {
+  match self {
+    :add(who, _) | :move(who, _) | :remove(who) => who == id
+    :set_door(_, _) => false
+  }
+}
+
+spec fn is_named(id: Id, actions: [Action]) -> Bool {
+  any action in actions { action.names(id) }
+}
+
+spec fn Draft.position_of(self, dungeon: Dungeon, id: Id) -> Tile? {
+  if @places.get(id) is some(place) { place } else { dungeon.position_of(id) }
+}
+
+// Whether a draft's doors are on the map, and everyone stands on an open tile of it.
+spec fn Draft.is_sound(self, dungeon: Dungeon) -> Bool {
+  (every tile: Tile {
+    if @doors.has(tile) { dungeon.grid.contains(tile) }
+  })
+    and every id: Id {
+      if @position_of(dungeon, id) is some(tile) { @is_open(dungeon, tile) }
+    }
+}
+
+// Whether a draft holds what some actions would do to a dungeon.
+spec fn Draft.follows(self, dungeon: Dungeon, actions: [Action]) -> Bool {
+  (every id: Id {
+    @position_of(dungeon, id) == dungeon.position_after(actions, id)
+  })
+    and (every tile: Tile {
+      @is_open(dungeon, tile) == is_open_after(dungeon.grid, actions, tile)
+    })
+    and every id: Id { @places.has(id) == is_named(id, actions) }
+}
+
+proof fn Draft.objects_rightly(self, dungeon: Dungeon, done: [Action], action: Action) {
+  require @follows(dungeon, done), @is_sound(dungeon)
+  claim @objection(dungeon, action) == dungeon.objection(done, action)
+}
+
+spec fn lights_any(view: View, doors: [Tile]) -> Bool {
+  any door in doors { view.depends_on(door) }
+}
+
+spec fn lists_places(
+  places: Map<Id, Tile?>,
+  characters: Map<Id, Character>,
+  draft: Draft,
+  doors: [Tile],
+) -> Bool {
+  every id: Id {
+    places.get(id) == place_to_look_from(characters, draft, doors, id)
+  }
+}
+
+// It's none for someone whose view can stay as it is.
+spec fn place_to_look_from(
+  characters: Map<Id, Character>,
+  draft: Draft,
+  doors: [Tile],
+  id: Id,
+) -> Tile?? {
+  if draft.places.has(id) { return draft.places.get(id) }
+  character = try characters.get(id)
+  if lights_any(character.view, doors) { some(some(character.position)) } else { none }
+}
+
+// The rule that a Dungeon keeps for each of its characters.
+spec fn is_sound(character: Character, map: Grid, range: Range) -> Bool {
+  map.is_open_at(character.position.x, character.position.y)
+    and character.view.is_fresh(map, character.position, range)
+}
+
+spec fn looks_from(patch: Patch, places: Map<Id, Tile?>, map: Grid, range: Range) -> Bool {
+  every id: Id {
+    patch.has(id) == places.has(id)
+      and if patch.get(id) is some(entry) and places.get(id) is some(place) {
+        entry?.position == place and if entry is some(character) { is_sound(character, map, range) }
+      }
+  }
+}
+
+// With the patch, everyone is where the draft says, and has a fresh view of the new map.
+proof fn patch_is_right(
+  was: Dungeon,
+  draft: Draft,
+  doors: [Tile],
+  map: Grid,
+  places: Map<Id, Tile?>,
+  patch: Patch,
+) {
+  require map.width == was.grid.width, map.height == was.grid.height
+  require every tile: Tile {
+    map.is_open(tile) == (was.grid.is_open(tile) != doors.has(tile))
+  }
+
+  require lists_places(places, was.characters, draft, doors),
+    looks_from(patch, places, map, was.range)
+  claim every id: Id {
+    patched(patch, was.characters, id)?.position == draft.position_of(was, id)
+  }
+
+  claim every id: Id {
+    if patched(patch, was.characters, id) is some(character) { is_sound(character, map, was.range) }
+  } by {
+    if not patch.has(id) and was.characters.get(id) is some(character) {
+      character.view.stays_fresh(was.grid, map, character.position, was.range)
+    }
+  }
+}
