@@ -158,25 +158,22 @@ test "a witness may have left the door behind or just arrived, but can't have go
 type World { picture: Picture, range: Int, order: List<Id> = [], positions: Map<Id, Tile> = Map() }
 
 // Makes the single call for an action, and follows it in the model.
-fn World.call(edit self, edit dungeon: Dungeon, action: Action) fails Problem {
+fn World.call(edit self, edit dungeon: Dungeon, action: Action) fails Refusal {
+  play_singly(edit dungeon, [action])
   match action {
     :add(id, tile) => {
-      _ = dungeon.add(id, tile)
       @positions[id] = tile
       @order.push(id)
     }
-    :move(id, tile) => {
-      _ = dungeon.move(id, tile)
-      @positions[id] = tile
-    }
+    :move(id, tile) => @positions[id] = tile
     :remove(id) => {
-      _ = dungeon.remove(id)
       @positions.swap_remove(id)
       @order.swap_remove(@order.find(id) else panic("she was there"))
     }
-    :set_door(door, is_open) => {
-      _ = dungeon.set_door(door, is_open)
-      @picture.marks[door.y * @picture.width + door.x] = if is_open { '.' } else { '#' }
+    :set_door(door, is_open) => @picture.marks[door.y * @picture.width + door.x] = if is_open {
+      '.'
+    } else {
+      '#'
     }
   }
 }
@@ -246,7 +243,7 @@ test "a turn does what single calls would, and reports what the model says" (see
     var next = copy world, singly = copy dungeon, actions = List<Action>(), refusal: Refusal? = none
     for _ in 0..rng.below(20) {
       action = random_action(edit rng, spots)
-      next.call(edit singly, action) catch problem {
+      next.call(edit singly, action) catch Refusal { problem, .. } {
         // Most bad actions are left out, or hardly any long turn would be played.
         if rng.below(16) > 0 { continue }
         if refusal is none { refusal = Refusal { problem, place: actions.size } }
