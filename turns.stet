@@ -39,6 +39,19 @@ export fn Dungeon.play(edit self, actions: [Action]) -> TurnReport fails Refusal
     (old self).allows(actions) and @results_from(old self, actions)
   }
 
+  // **The engine's picture never drifts.**
+  claim if succeeds {
+    reports_all(result.views, old self, self)
+      and every change in result.views { change.is_in_order() }
+  }
+
+  claim if succeeds {
+    follow_roster(
+      result.views,
+      @roster() + (old self).roster().filter(id => not @characters.has(id)),
+    )
+  }
+
   draft = @draft(actions)
   doors = draft.changed_doors(@grid)
   gone = @characters.keys().filter(id => draft.removes(id))
@@ -50,8 +63,13 @@ export fn Dungeon.play(edit self, actions: [Action]) -> TurnReport fails Refusal
   parted = pairs_parted_by(patch, @characters)
   undo = apply(edit @characters, patch, actions)
 
+  prove gone == (old self).roster().filter(id => not @characters.has(id))
+  order = @characters.keys() + gone
+  views = view_changes(@characters, undo, order)
+  proof views_are_right(old self, self, undo, order, views)
+
   TurnReport {
-    views: view_changes(@characters, undo, @characters.keys() + gone),
+    views,
     // Those who have met are those who would part if the turn were undone.
     met: pairs_parted_by(undo, @characters),
     parted,
@@ -122,8 +140,18 @@ fn look_again(places: Map<Id, Tile?>, map: Grid, range: Range) -> Patch {
 
 // Reports each view that differs from what it was, in the order given.
 fn view_changes(characters: Map<Id, Character>, undo: Patch, order: [Id]) -> List<ViewChange> {
+  proved require order.all_distinct(id => id)
+  claim lists_differences(result, characters, undo, order)
+  claim follow_roster(result, order)
+  claim every change in result { change.is_in_order() }
+
   var changes = List<ViewChange>()
-  for id in order {
+  for at, id in order {
+    invariant lists_differences(changes, characters, undo, order[..at])
+    invariant follow_roster(changes, order)
+      and every change in changes { place_in(order, change.character) < at }
+
+    prove place_in(order, id) == at
     earlier = undo.get(id) else continue
     change = ViewChange {
       character: id,
@@ -139,6 +167,12 @@ fn view_changes(characters: Map<Id, Character>, undo: Patch, order: [Id]) -> Lis
 
 // The tiles that one sees and the other doesn't. Someone who isn't on the map sees nothing.
 fn seen_only_by(one: read Character?, other: read Character?) -> List<Tile> {
+  claim every tile: Tile {
+    result.has(tile) == (has_sight_of(one, tile) and not has_sight_of(other, tile))
+  }
+
+  claim is_row_by_row(result)
+
   viewer = one else return []
   if other is some(rival) { viewer.view.without(rival.view) } else { viewer.view.list() }
 }

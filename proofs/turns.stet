@@ -113,3 +113,72 @@ proof fn patch_is_right(
     }
   }
 }
+
+// Whether a patch leads from the characters as they are now back to what they were.
+spec fn leads_back(undo: Patch, now: Dungeon, was: Dungeon) -> Bool {
+  every id: Id {
+    identical(patched(undo, now.characters, id), was.characters.get(id))
+  }
+}
+
+proof fn Dungeon.views_are_fresh(self) {
+  claim every id: Id {
+    every tile: Tile {
+      has_sight_of(@characters.get(id), tile) == @is_visible(id, tile)
+    }
+  }
+}
+
+spec fn ViewChange.leads_between(self, was: Character?, now: Character?) -> Bool {
+  opaque
+
+  every tile: Tile {
+    @entered.has(tile) == (has_sight_of(now, tile) and not has_sight_of(was, tile))
+      and @left.has(tile) == (has_sight_of(was, tile) and not has_sight_of(now, tile))
+  }
+}
+
+spec fn see_the_same(was: Character?, now: Character?) -> Bool {
+  opaque
+
+  every tile: Tile { has_sight_of(was, tile) == has_sight_of(now, tile) }
+}
+
+// `reports_all` for some of the characters, in terms of the stored views.
+spec fn lists_differences(
+  changes: [ViewChange],
+  characters: Map<Id, Character>,
+  undo: Patch,
+  ids: [Id],
+) -> Bool {
+  (every change in changes {
+    change.leads_between(
+      patched(undo, characters, change.character),
+      characters.get(change.character),
+    ) and not change.is_empty()
+  })
+    and every id in ids {
+      (any change in changes { change.character == id })
+        or see_the_same(patched(undo, characters, id), characters.get(id))
+    }
+}
+
+proof fn views_are_right(
+  was: Dungeon,
+  now: Dungeon,
+  undo: Patch,
+  order: [Id],
+  changes: [ViewChange],
+) {
+  require leads_back(undo, now, was),
+    lists_differences(changes, now.characters, undo, order),
+    follow_roster(changes, order)
+  require every id: Id {
+    if was.characters.has(id) or now.characters.has(id) { order.has(id) }
+  }
+
+  claim reports_all(changes, was, now)
+
+  was.views_are_fresh()
+  now.views_are_fresh()
+}
