@@ -10,7 +10,7 @@ part turns, draft, patch, replay, proofs/sightlines, proofs/singly, proofs/turns
 import ./grid { Grid }
 import ./shadowcast { Range }
 import ./sight
-import ./view { View, is_row_by_row }
+import ./view { View, is_row_by_row, never_goes_back }
 
 pub type Tile = grid.Tile
 

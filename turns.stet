@@ -28,6 +28,44 @@ pub data TurnReport {
   doors: List<DoorChange>,
 }
 
+spec fn is_ascending(pairs: [Pair]) -> Bool {
+  opaque
+
+  every j in 0..pairs.size {
+    every i in 0..j {
+      (pairs[i].first, pairs[i].second) < (pairs[j].first, pairs[j].second)
+    }
+  }
+}
+
+// Whether a list has just the pairs who see each other `now` and didn't before, in order and once
+// each.
+spec fn lists_meetings(pairs: [Pair], was: Dungeon, now: Dungeon) -> Bool {
+  is_ascending(pairs) and every pair: Pair {
+    pairs.has(pair)
+      == (pair.first < pair.second
+        and now.has_in_view(pair.first, pair.second)
+        and not was.has_in_view(pair.first, pair.second))
+  }
+}
+
+// An engine adds 1 each time it's told that two have met, and takes 1 away when they part. Its
+// tally stays 1 while one sees the other and 0 while she doesn't, whichever of them it asks about.
+spec fn keeps_tally(met: [Pair], parted: [Pair], was: Dungeon, now: Dungeon) -> Bool {
+  opaque
+
+  every a: Id {
+    every b: Id {
+      tally = Int(was.has_in_view(a, b)) + times_told(met, a, b)
+      a == b or (tally <= 1 and tally - times_told(parted, a, b) == Int(now.has_in_view(a, b)))
+    }
+  }
+}
+
+spec fn times_told(pairs: [Pair], a: Id, b: Id) -> Int {
+  pairs.count_of(Pair { first: a, second: b }) + pairs.count_of(Pair { first: b, second: a })
+}
+
 // Carries out all of the actions in order, or none of them.
 export fn Dungeon.play(edit self, actions: [Action]) -> TurnReport fails Refusal {
   // **A turn happens whole or not at all.**
@@ -52,6 +90,13 @@ export fn Dungeon.play(edit self, actions: [Action]) -> TurnReport fails Refusal
     )
   }
 
+  claim if succeeds {
+    lists_meetings(result.met, old self, self) and lists_meetings(result.parted, self, old self)
+  }
+
+  // **No meeting or parting is missed, invented or told twice.**
+  claim if succeeds { keeps_tally(result.met, result.parted, old self, self) }
+
   draft = @draft(actions)
   doors = draft.changed_doors(@grid)
   gone = @characters.keys().filter(id => draft.removes(id))
@@ -61,6 +106,7 @@ export fn Dungeon.play(edit self, actions: [Action]) -> TurnReport fails Refusal
   patch = look_again(places, @grid, @range)
   proof patch_is_right(old self, draft, doors, @grid, places, patch)
   parted = pairs_parted_by(patch, @characters)
+  spec applied = patch
   undo = apply(edit @characters, patch, actions)
 
   prove gone == (old self).roster().filter(id => not @characters.has(id))
@@ -68,13 +114,13 @@ export fn Dungeon.play(edit self, actions: [Action]) -> TurnReport fails Refusal
   views = view_changes(@characters, undo, order)
   proof views_are_right(old self, self, undo, order, views)
 
-  TurnReport {
-    views,
-    // Those who have met are those who would part if the turn were undone.
-    met: pairs_parted_by(undo, @characters),
-    parted,
-    doors: door_changes(@characters, undo, @grid, doors),
-  }
+  // Those who have met are those who would part if the turn were undone.
+  met = pairs_parted_by(undo, @characters)
+  proof pairs_are_right(old self, self, applied, parted)
+  proof pairs_are_right(self, old self, undo, met)
+  proof tally_is_kept(old self, self, met, parted)
+
+  TurnReport { views, met, parted, doors: door_changes(@characters, undo, @grid, doors) }
 }
 
 // Opens each of these doors that's closed, and closes each that's open.
@@ -180,17 +226,44 @@ fn seen_only_by(one: read Character?, other: read Character?) -> List<Tile> {
 // The pairs who see each other now, and wouldn't after a patch. One of each has to be in the patch,
 // and sight is mutual, so it's enough for everyone to look for those who are.
 fn pairs_parted_by(patch: Patch, characters: Map<Id, Character>) -> List<Pair> {
-  targets = patch.keys()
-    .filter_map(id => (try characters.get(id)?.position, id))
-    .sorted_by(((tile, _)) => (tile.y, tile.x))
-  tiles = targets.map(((tile, _)) => tile)
+  claim every pair: Pair { result.has(pair) == finds_parting(patch, characters, pair) }
+  claim is_ascending(result)
 
+  (tiles, others) = locate(patch, characters)
   var pairs = List<Pair>()
   for id, character in characters {
-    for at in character.view.find_in(tiles) {
-      (_, other) = targets[at]
+    invariant every pair: Pair {
+      pairs.has(pair)
+        == (pair.first < pair.second
+          and ((not _rest.has(pair.first)
+              and loses_sight(patch, characters, pair.first, pair.second))
+            or (not _rest.has(pair.second)
+              and loses_sight(patch, characters, pair.second, pair.first))))
+    }
+
+    spec earlier = pairs
+    found = character.view.find_in(tiles)
+    prove every other: Id {
+      if loses_sight(patch, characters, id, other) {
+        any at in found { others[at] == other }
+      }
+    } by {
+      if others.find(other) is some(at) { prove found.has(at) }
+    }
+
+    for done, at in found {
+      invariant every pair: Pair {
+        pairs.has(pair)
+          == (earlier.has(pair) or any passed in found[..done] {
+            others[passed] != id
+              and not would_see(patch, characters, id, others[passed])
+              and pair == Pair.of(id, others[passed])
+          })
+      }
+
+      other = others[at]
       if other != id and not would_see(patch, characters, id, other) {
-        pairs.push(Pair { first: min(id, other), second: max(id, other) })
+        pairs.push(Pair.of(id, other))
       }
     }
   }
@@ -199,6 +272,20 @@ fn pairs_parted_by(patch: Patch, characters: Map<Id, Character>) -> List<Pair> {
   pairs.sort_by(pair => (pair.first, pair.second))
   pairs.dedup()
   pairs
+}
+
+fn Pair.of(one: Id, other: Id) -> Pair { Pair { first: min(one, other), second: max(one, other) } }
+
+// Where the characters that a patch replaces are standing, row by row, and who each of them is.
+fn locate(patch: Patch, characters: Map<Id, Character>) -> (List<Tile>, List<Id>) {
+  claim result.0.size == result.1.size and never_goes_back(result.0)
+  claim every at, id in result.1 { characters.get(id)?.position == result.0[at] }
+  claim every id: Id { result.1.has(id) == (patch.has(id) and characters.has(id)) }
+
+  targets = patch.keys()
+    .filter_map(id => (try characters.get(id)?.position, id))
+    .sorted_by(((tile, _)) => (tile.y, tile.x))
+  (targets.map(((tile, _)) => tile), targets.map(((_, id)) => id))
 }
 
 fn would_see(patch: Patch, characters: Map<Id, Character>, id: Id, other: Id) -> Bool {

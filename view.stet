@@ -147,10 +147,19 @@ pub fn View.list(self) -> List<Tile> {
   @without(View.empty())
 }
 
-// The indexes of the tiles that are in sight, in a list that goes row by row and may have repeats.
-// It jumps over those outside the view's rectangle, so a long list costs little more than a short
-// one.
+// Whether a list goes row by row, though it may have repeats.
+pub spec fn never_goes_back(tiles: [Tile]) -> Bool {
+  every j in 0..tiles.size {
+    every i in 0..j { (tiles[i].y, tiles[i].x) <= (tiles[j].y, tiles[j].x) }
+  }
+}
+
+// The indexes of the tiles that are in sight. It jumps over those outside the view's rectangle, so
+// a long list costs little more than a short one.
 pub fn View.find_in(self, tiles: [Tile]) -> List<Size> {
+  proved require never_goes_back(tiles)
+  claim every at: Size { result.has(at) == (at < tiles.size and @has(tiles[at])) }
+
   // In a small turn, nearly every view misses all of the list's rows. One test of that is easy for
   // the processor to predict, where a search isn't.
   (first, last) = (tiles.first() else return [], tiles.last() else return [])
@@ -158,6 +167,9 @@ pub fn View.find_in(self, tiles: [Tile]) -> List<Size> {
 
   var found = List<Size>(), at = count_before(tiles, @left, @top)
   while at < tiles.size and tiles[at].y < @top + @height {
+    invariant 0 <= at <= tiles.size
+    invariant every passed: Size { found.has(passed) == (passed < at and @has(tiles[passed])) }
+
     tile = tiles[at]
     if @has(tile) { found.push(at) }
 
@@ -174,6 +186,9 @@ pub fn View.find_in(self, tiles: [Tile]) -> List<Size> {
 
 // How many tiles come before (x, y), in a list that goes row by row.
 fn count_before(tiles: [Tile], x: Int, y: Int) -> Size {
+  proved require never_goes_back(tiles)
+  claim result <= tiles.size and every tile in tiles[..result] { (tile.y, tile.x) < (y, x) }
+
   tiles.partition_point(tile => (tile.y, tile.x) < (y, x))
 }
 

@@ -115,7 +115,7 @@ proof fn patch_is_right(
 }
 
 // Whether a patch leads from the characters as they are now back to what they were.
-spec fn leads_back(undo: Patch, now: Dungeon, was: Dungeon) -> Bool {
+spec fn leads(undo: Patch, now: Dungeon, was: Dungeon) -> Bool {
   every id: Id {
     identical(patched(undo, now.characters, id), was.characters.get(id))
   }
@@ -170,7 +170,7 @@ proof fn views_are_right(
   order: [Id],
   changes: [ViewChange],
 ) {
-  require leads_back(undo, now, was),
+  require leads(undo, now, was),
     lists_differences(changes, now.characters, undo, order),
     follow_roster(changes, order)
   require every id: Id {
@@ -181,4 +181,47 @@ proof fn views_are_right(
 
   was.views_are_fresh()
   now.views_are_fresh()
+}
+
+// Whether someone sees one of a patch's characters, and wouldn't after it.
+spec fn loses_sight(patch: Patch, characters: Map<Id, Character>, id: Id, other: Id) -> Bool {
+  patch.has(other)
+    and characters.get(other) is some(target)
+    and has_sight_of(characters.get(id), target.position)
+    and not would_see(patch, characters, id, other)
+}
+
+spec fn finds_parting(patch: Patch, characters: Map<Id, Character>, pair: Pair) -> Bool {
+  pair.first < pair.second
+    and (loses_sight(patch, characters, pair.first, pair.second)
+      or loses_sight(patch, characters, pair.second, pair.first))
+}
+
+proof fn pairs_are_right(from: Dungeon, to: Dungeon, patch: Patch, pairs: [Pair]) {
+  require leads(patch, from, to), is_ascending(pairs)
+  require every pair: Pair {
+    pairs.has(pair) == finds_parting(patch, from.characters, pair)
+  }
+
+  claim lists_meetings(pairs, to, from)
+
+  from.views_are_fresh()
+  to.views_are_fresh()
+  from.sight_is_mutual()
+  to.sight_is_mutual()
+}
+
+proof fn tally_is_kept(was: Dungeon, now: Dungeon, met: [Pair], parted: [Pair]) {
+  require lists_meetings(met, was, now), lists_meetings(parted, now, was)
+  claim keeps_tally(met, parted, was, now)
+
+  was.sight_is_mutual()
+  now.sight_is_mutual()
+  has_no_repeats(met)
+  has_no_repeats(parted)
+}
+
+proof fn has_no_repeats(pairs: [Pair]) {
+  require is_ascending(pairs)
+  claim every pair: Pair { pairs.count_of(pair) == Int(pairs.has(pair)) }
 }
