@@ -66,6 +66,20 @@ spec fn times_told(pairs: [Pair], a: Id, b: Id) -> Int {
   pairs.count_of(Pair { first: a, second: b }) + pairs.count_of(Pair { first: b, second: a })
 }
 
+// Whether each tile that has opened or closed is listed, row by row, with all of its witnesses.
+spec fn reports_doors(changes: [DoorChange], was: Dungeon, now: Dungeon) -> Bool {
+  tiles = changes.map(change => change.tile)
+  is_row_by_row(tiles)
+    and (every tile: Tile {
+      tiles.has(tile) == (now.grid.is_open(tile) != was.grid.is_open(tile))
+    })
+    and every change in changes {
+      change.is_open == now.grid.is_open(change.tile)
+        and change.witnesses == now.roster()
+          .filter(id => was.is_visible(id, change.tile) or now.is_visible(id, change.tile))
+    }
+}
+
 // Carries out all of the actions in order, or none of them.
 export fn Dungeon.play(edit self, actions: [Action]) -> TurnReport fails Refusal {
   // **A turn happens whole or not at all.**
@@ -97,6 +111,8 @@ export fn Dungeon.play(edit self, actions: [Action]) -> TurnReport fails Refusal
   // **No meeting or parting is missed, invented or told twice.**
   claim if succeeds { keeps_tally(result.met, result.parted, old self, self) }
 
+  claim if succeeds { reports_doors(result.doors, old self, self) }
+
   draft = @draft(actions)
   doors = draft.changed_doors(@grid)
   gone = @characters.keys().filter(id => draft.removes(id))
@@ -120,7 +136,10 @@ export fn Dungeon.play(edit self, actions: [Action]) -> TurnReport fails Refusal
   proof pairs_are_right(self, old self, undo, met)
   proof tally_is_kept(old self, self, met, parted)
 
-  TurnReport { views, met, parted, doors: door_changes(@characters, undo, @grid, doors) }
+  moved = door_changes(@characters, undo, @grid, doors)
+  proof doors_are_right(old self, self, undo, doors, moved)
+
+  TurnReport { views, met, parted, doors: moved }
 }
 
 // Opens each of these doors that's closed, and closes each that's open.
@@ -301,8 +320,19 @@ fn door_changes(
   map: Grid,
   doors: [Tile],
 ) -> List<DoorChange> {
+  claim lists_witnesses(result, characters, undo, map, doors, characters.keys())
+
   var changes = doors.map(tile => DoorChange { tile, is_open: map.is_open(tile), witnesses: [] })
   for id, character in characters {
+    invariant lists_witnesses(
+      changes,
+      characters,
+      undo,
+      map,
+      doors,
+      characters.keys()[..characters.size - _rest.size()],
+    )
+
     earlier = undo.get(id) else continue
     for edit change in changes {
       if has_sight_of(earlier, change.tile) or character.view.has(change.tile) {
