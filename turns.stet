@@ -80,6 +80,17 @@ spec fn reports_doors(changes: [DoorChange], was: Dungeon, now: Dungeon) -> Bool
     }
 }
 
+// Whether someone is added or moved, or has light on a door that ends up changed.
+spec fn Dungeon.may_need_view(self, actions: [Action], id: Id) -> Bool {
+  opaque
+
+  (any action in actions { action is :add(who, _) | :move(who, _) and who == id })
+    or (@position_of(id) is some(eye) and any door: Tile {
+      is_open_after(@grid, actions, door) != @grid.is_open(door)
+        and sight.is_exposed(@grid, eye, @range, door)
+    })
+}
+
 // Carries out all of the actions in order, or none of them.
 export fn Dungeon.play(edit self, actions: [Action]) -> TurnReport fails Refusal {
   // **A turn happens whole or not at all.**
@@ -113,12 +124,18 @@ export fn Dungeon.play(edit self, actions: [Action]) -> TurnReport fails Refusal
 
   claim if succeeds { reports_doors(result.doors, old self, self) }
 
+  // Each view is worked out at most once, and only if it may have changed.
+  claim never uses shadowcast.cast except [look_for]
+  claim before look_for(_, who, _, _, _) { not look_for(id: who) called }
+  claim before look_for(_, who, _, _, _) { (old self).may_need_view(actions, who) }
+
   draft = @draft(actions)
   doors = draft.changed_doors(@grid)
   gone = @characters.keys().filter(id => draft.removes(id))
 
   swing(edit @grid, doors)
   places = places_to_look_from(@characters, draft, doors)
+  proof looks_only_where_needed(old self, actions, draft, doors, places)
   patch = look_again(places, @grid, @range)
   proof patch_is_right(old self, draft, doors, @grid, places, patch)
   parted = pairs_parted_by(patch, @characters)
@@ -194,13 +211,35 @@ fn look_again(places: Map<Id, Tile?>, map: Grid, range: Range) -> Patch {
   }
 
   claim looks_from(result, places, map, range)
+  claim before look_for(_, who, _, _, _) { not look_for(id: who) called }
+  claim before look_for(_, who, _, _, _) { places.get(who) is some(place) and place is not none }
 
   var patch = Patch()
   for id, place in places {
-    patch[id] = place.map(position => Character { position, view: View(map, position, range) })
+    invariant every other: Id {
+      if _rest.has(other) {
+        not patch.has(other)
+      } else {
+        has_looked(patch, places, map, range, other)
+      }
+    }
+
+    if place is some(position) {
+      look_for(edit patch, id, position, map, range)
+    } else {
+      patch[id] = none
+    }
   }
 
   patch
+}
+
+// All of a turn's views are worked out here, so that its claims can count them for each character.
+fn look_for(edit patch: Patch, id: Id, position: Tile, map: Grid, range: Range) {
+  require map.contains(position)
+  claim shadowcast.cast.calls.size <= 1
+
+  patch[id] = Character { position, view: View(map, position, range) }
 }
 
 // Reports each view that differs from what it was, in the order given.

@@ -77,12 +77,14 @@ spec fn is_sound(character: Character, map: Grid, range: Range) -> Bool {
 }
 
 spec fn looks_from(patch: Patch, places: Map<Id, Tile?>, map: Grid, range: Range) -> Bool {
-  every id: Id {
-    patch.has(id) == places.has(id)
-      and if patch.get(id) is some(entry) and places.get(id) is some(place) {
-        entry?.position == place and if entry is some(character) { is_sound(character, map, range) }
-      }
-  }
+  every id: Id { has_looked(patch, places, map, range, id) }
+}
+
+spec fn has_looked(patch: Patch, places: Map<Id, Tile?>, map: Grid, range: Range, id: Id) -> Bool {
+  patch.has(id) == places.has(id)
+    and if patch.get(id) is some(entry) and places.get(id) is some(place) {
+      entry?.position == place and if entry is some(character) { is_sound(character, map, range) }
+    }
 }
 
 // With the patch, everyone is where the draft says, and has a fresh view of the new map.
@@ -274,5 +276,25 @@ proof fn doors_are_right(
       is_witness(now.characters, undo, id, door)
         == (was.is_visible(id, door) or now.is_visible(id, door))
     }
+  }
+}
+
+proof fn looks_only_where_needed(
+  was: Dungeon,
+  actions: [Action],
+  draft: Draft,
+  doors: [Tile],
+  places: Map<Id, Tile?>,
+) {
+  require draft.follows(was, actions), lists_places(places, was.characters, draft, doors)
+  require every door in doors { draft.is_open(was, door) != was.grid.is_open(door) }
+  claim every id, place in places { place is none or was.may_need_view(actions, id) } by {
+    stays_only_if_placed(was.position_of(id), actions, id)
+  }
+}
+
+proof fn stays_only_if_placed(start: Tile?, actions: [Action], id: Id) {
+  claim if is_named(id, actions) and position_after(start, actions, id) is not none {
+    any action in actions { action is :add(who, _) | :move(who, _) and who == id }
   }
 }
