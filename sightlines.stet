@@ -5,7 +5,7 @@ pub module
 // A panic would end the game, so every index and sum in the library has to be proved.
 must not panic
 
-part turns, draft, patch, replay, proofs/sightlines, proofs/singly, proofs/turns
+part turns, draft, patch, reports, replay, proofs/sightlines, proofs/singly, proofs/turns
 
 import ./grid { Grid }
 import ./shadowcast { Range }

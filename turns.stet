@@ -241,148 +241,3 @@ fn look_for(edit patch: Patch, id: Id, position: Tile, map: Grid, range: Range) 
 
   patch[id] = Character { position, view: View(map, position, range) }
 }
-
-// Reports each view that differs from what it was, in the order given.
-fn view_changes(characters: Map<Id, Character>, undo: Patch, order: [Id]) -> List<ViewChange> {
-  proved require order.all_distinct(id => id)
-  claim lists_differences(result, characters, undo, order)
-  claim follow_roster(result, order)
-  claim every change in result { change.is_in_order() }
-
-  var changes = List<ViewChange>()
-  for at, id in order {
-    invariant lists_differences(changes, characters, undo, order[..at])
-    invariant follow_roster(changes, order)
-      and every change in changes { place_in(order, change.character) < at }
-
-    prove place_in(order, id) == at
-    earlier = undo.get(id) else continue
-    change = ViewChange {
-      character: id,
-      entered: seen_only_by(characters.get(id), earlier),
-      left: seen_only_by(earlier, characters.get(id)),
-    }
-
-    if not change.is_empty() { changes.push(change) }
-  }
-
-  changes
-}
-
-// The tiles that one sees and the other doesn't. Someone who isn't on the map sees nothing.
-fn seen_only_by(one: read Character?, other: read Character?) -> List<Tile> {
-  claim every tile: Tile {
-    result.has(tile) == (has_sight_of(one, tile) and not has_sight_of(other, tile))
-  }
-
-  claim is_row_by_row(result)
-
-  viewer = one else return []
-  if other is some(rival) { viewer.view.without(rival.view) } else { viewer.view.list() }
-}
-
-// The pairs who see each other now, and wouldn't after a patch. One of each has to be in the patch,
-// and sight is mutual, so it's enough for everyone to look for those who are.
-fn pairs_parted_by(patch: Patch, characters: Map<Id, Character>) -> List<Pair> {
-  claim every pair: Pair { result.has(pair) == finds_parting(patch, characters, pair) }
-  claim is_ascending(result)
-
-  (tiles, others) = locate(patch, characters)
-  var pairs = List<Pair>()
-  for id, character in characters {
-    invariant every pair: Pair {
-      pairs.has(pair)
-        == (pair.first < pair.second
-          and ((not _rest.has(pair.first)
-              and loses_sight(patch, characters, pair.first, pair.second))
-            or (not _rest.has(pair.second)
-              and loses_sight(patch, characters, pair.second, pair.first))))
-    }
-
-    spec earlier = pairs
-    found = character.view.find_in(tiles)
-    prove every other: Id {
-      if loses_sight(patch, characters, id, other) {
-        any at in found { others[at] == other }
-      }
-    } by {
-      if others.find(other) is some(at) { prove found.has(at) }
-    }
-
-    for done, at in found {
-      invariant every pair: Pair {
-        pairs.has(pair)
-          == (earlier.has(pair) or any passed in found[..done] {
-            others[passed] != id
-              and not would_see(patch, characters, id, others[passed])
-              and pair == Pair.of(id, others[passed])
-          })
-      }
-
-      other = others[at]
-      if other != id and not would_see(patch, characters, id, other) {
-        pairs.push(Pair.of(id, other))
-      }
-    }
-  }
-
-  // If both are in the patch, each has found the other.
-  pairs.sort_by(pair => (pair.first, pair.second))
-  pairs.dedup()
-  pairs
-}
-
-fn Pair.of(one: Id, other: Id) -> Pair { Pair { first: min(one, other), second: max(one, other) } }
-
-// Where the characters that a patch replaces are standing, row by row, and who each of them is.
-fn locate(patch: Patch, characters: Map<Id, Character>) -> (List<Tile>, List<Id>) {
-  claim result.0.size == result.1.size and never_goes_back(result.0)
-  claim every at, id in result.1 { characters.get(id)?.position == result.0[at] }
-  claim every id: Id { result.1.has(id) == (patch.has(id) and characters.has(id)) }
-
-  targets = patch.keys()
-    .filter_map(id => (try characters.get(id)?.position, id))
-    .sorted_by(((tile, _)) => (tile.y, tile.x))
-  (targets.map(((tile, _)) => tile), targets.map(((_, id)) => id))
-}
-
-fn would_see(patch: Patch, characters: Map<Id, Character>, id: Id, other: Id) -> Bool {
-  patched(patch, characters, id) is some(viewer)
-    and patched(patch, characters, other) is some(target)
-    and viewer.view.has(target.position)
-}
-
-// Reports each door with its witnesses. Anyone who saw one had light on it, so she's in the patch.
-fn door_changes(
-  characters: Map<Id, Character>,
-  undo: Patch,
-  map: Grid,
-  doors: [Tile],
-) -> List<DoorChange> {
-  claim lists_witnesses(result, characters, undo, map, doors, characters.keys())
-
-  var changes = doors.map(tile => DoorChange { tile, is_open: map.is_open(tile), witnesses: [] })
-  for id, character in characters {
-    invariant lists_witnesses(
-      changes,
-      characters,
-      undo,
-      map,
-      doors,
-      characters.keys()[..characters.size - _rest.size()],
-    )
-
-    earlier = undo.get(id) else continue
-    for edit change in changes {
-      if has_sight_of(earlier, change.tile) or character.view.has(change.tile) {
-        change.witnesses.push(id)
-      }
-    }
-  }
-
-  changes
-}
-
-fn has_sight_of(character: read Character?, tile: Tile) -> Bool {
-  character is some(viewer) and viewer.view.has(tile)
-}
