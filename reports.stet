@@ -65,8 +65,6 @@ fn pairs_parted_by(patch: Patch, characters: Map<Id, Character>) -> List<Pair> {
       if loses_sight(patch, characters, id, other) {
         any at in found { others[at] == other }
       }
-    } by {
-      if others.find(other) is some(at) { prove found.has(at) }
     }
 
     for done, at in found {

@@ -167,14 +167,7 @@ fn swing(edit map: Grid, doors: [Tile]) {
     map.is_open(tile) == ((old map).is_open(tile) != doors.has(tile))
   }
 
-  for at, door in doors {
-    invariant map.width == old map.width and map.height == old map.height
-    invariant every tile: Tile {
-      map.is_open(tile) == ((old map).is_open(tile) != doors[..at].has(tile))
-    }
-
-    map.set_open(door, not map.is_open(door))
-  }
+  for door in doors { map.set_open(door, not map.is_open(door)) }
 }
 
 // Where the turn leaves each character whose view may have changed, or none if she's off the map.

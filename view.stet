@@ -167,7 +167,6 @@ pub fn View.find_in(self, tiles: [Tile]) -> List<Size> {
 
   var found = List<Size>(), at = count_before(tiles, @left, @top)
   while at < tiles.size and tiles[at].y < @top + @height {
-    invariant 0 <= at <= tiles.size
     invariant every passed: Size { found.has(passed) == (passed < at and @has(tiles[passed])) }
 
     tile = tiles[at]

@@ -11,6 +11,7 @@ fn play_singly(edit dungeon: Dungeon, actions: [Action]) fails Refusal {
   }
 
   for place, action in actions {
+    // Each call carries the replay on by one action.
     invariant (old dungeon).allows(actions[..place])
       and dungeon.results_from(old dungeon, actions[..place])
 

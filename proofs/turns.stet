@@ -217,6 +217,7 @@ proof fn tally_is_kept(was: Dungeon, now: Dungeon, met: [Pair], parted: [Pair]) 
   require lists_meetings(met, was, now), lists_meetings(parted, now, was)
   claim keeps_tally(met, parted, was, now)
 
+  // A pair is only listed one way round, which is enough since sight is mutual before and after.
   was.sight_is_mutual()
   now.sight_is_mutual()
   has_no_repeats(met)
