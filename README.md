@@ -1,11 +1,12 @@
 # sightlines
 A library for a C++ dungeon game. It works out what each character can see, by symmetric
 shadowcasting with exact fractions, and reports the tiles that enter or leave each view when someone
-steps or a door moves.
+steps or a door moves. It can also play a whole turn, and report who met whom.
 
 ## Try it
-This builds the library into out/, and runs a demo that generates a dungeon and prints views as text.
-The demo's arguments are a seed and a sight range.
+This builds the library into out/, and runs a demo that generates a dungeon and plays a few turns. It
+prints views as text, and who met, who parted and who saw a door move. The demo's arguments are a seed
+and a sight range.
 
 ```sh
 stet release sightlines.stet --lib c -o out
@@ -31,6 +32,11 @@ int main() {
     std::cout << change.character << " sees " << change.entered.size() << " more tiles\n";
   }
   for (auto id : dungeon.in_sight_of(hero)) std::cout << "She sees " << id << ", and it sees her\n";
+
+  // In one turn, she steps forward and shuts the door.
+  using sightlines::Action;
+  const auto report = dungeon.play({Action::move(hero, {1, 0}), Action::close_door({2, 0})});
+  for (auto pair : report.parted) std::cout << pair.first << " and " << pair.second << " have parted\n";
 }
 ```
 
@@ -38,6 +44,7 @@ int main() {
 |-|-|
 | `add(id, tile)`, `move(id, tile)`, `remove(id)` | The tiles that `entered` and `left` that character's view |
 | `open_door(tile)`, `close_door(tile)`, `set_door(tile, is_open)` | The same for each character whose view changed |
+| `play(actions)` | A turn's `views`, `met`, `parted` and `doors` |
 | `view(id)`, `sees_tile(id, tile)` | The tiles that she sees, or whether she sees one |
 | `in_sight_of(id)`, `sees(id, other)` | The others that she sees, who also see her, or whether she sees one |
 
@@ -45,6 +52,39 @@ A call throws `sightlines::Refused`, and changes nothing, if it has a bad size, 
 would leave someone inside a wall or a closed door. Running out of memory either ends the process, or
 throws `std::bad_alloc` and changes nothing. Threads can share a Dungeon only while all of them just
 read it.
+
+## Turns
+A turn is a list of actions, which may be empty. `Action::add`, `move`, `remove`, `open_door`,
+`close_door` and `set_door` each follow the rules of the call with that name, on the dungeon as the
+earlier actions left it. If one would be refused, the turn changes nothing and throws `TurnRefused`.
+That's a `Refused` that also has the `place` of the first such action, counting from 0.
+
+The report compares only the dungeon before the turn with the dungeon after it. An id that's removed
+and added again is the same character, and someone who's off the map neither sees nor is seen.
+
+| List | Holds | Order |
+|-|-|-|
+| `views` | The tiles that `entered` and `left`, for each character whose view differs | The characters' order after the turn, then those who have gone, in the order that they had |
+| `met` | Each pair who see each other now, and didn't before | The lower id is `first`. By `first`, then `second` |
+| `parted` | Each pair who saw each other before, and don't now | The same |
+| `doors` | Each `tile` that has opened or closed, whether it `is_open`, and its `witnesses`: those on the map who saw it before or see it now | Row by row. Witnesses go in the characters' order after the turn |
+
+Single calls can be used between turns, but no report tells of the meetings and partings that they
+cause. An engine that keeps its list of who sees whom from reports should play only turns.
+
+These times were measured with 10,000 characters in the rooms of a map of 1001 by 1001, and a range
+of 12:
+
+| Turn | Time |
+|-|-|
+| They all step | 75 ms, which is 1.4 times the 52 ms that those steps take as single calls |
+| One steps | 0.13 ms |
+| One door moves | 0.2 ms |
+| All 12,595 doors move | 0.7 s, about the same as single calls |
+
+Every turn passes over all of the characters, and so does each door in it. Crowds cost more, since a
+turn checks each pair in sight that it may have changed: 5,000 who step together on one tile take 1 s.
+While it runs, a turn holds both the old and the new version of each view that it works out.
 
 ## How sight works
 - The range is a circle: dx² + dy² ≤ range².
@@ -70,25 +110,33 @@ diagonal corridors and rows of pillars are as costly as a crossing. A short rang
 small.
 
 A door costs about one step for each view that it recomputes. Finding those takes under 0.1 ms among
-10,000 characters, however much they see. hosts/cpp/bench.cpp times steps and doors.
+10,000 characters, however much they see. hosts/cpp/bench.cpp times steps, doors and turns.
 
 ## What's proved
 For every map, range and series of calls:
 - If one character sees another, that one sees her.
-- After every step and door, each view holds exactly the tiles that are visible on the map as it is
+- After every step, door and turn, each view holds exactly the tiles that are visible on the map as it is
   now, by the rule of straight lines in sight.stet. So it's what a fresh calculation would give.
 - In an empty rectangular room, she sees all of its walls, corners and floor that are within range.
   An open doorway isn't a wall, and she may miss it at a glancing angle.
 - From inside a rectangular room whose walls and corners all block, she sees nothing beyond them.
-- A report holds exactly the tiles that entered and left. A door gives one for each view that
-  changed, and for no other.
+- A report holds exactly the tiles that entered and left. A door or a turn gives one for each view
+  that changed, and for no other.
 - Every list of tiles goes row by row, with no tile twice.
 - A door's reports and `in_sight_of` name each character at most once. They go in the order that the
   characters were added, except that a removal moves the last one into the gap.
 - A valid call is never refused, and a refused one gives the right reason and changes nothing.
+- A turn happens whole or not at all. It's refused just when single calls would be, with the first
+  one's reason and place, and then changes nothing. Otherwise it leaves the same map, and the same
+  characters in the same places and order, as those calls would.
+- A turn's four lists hold just what "Turns" says, in that order. So no meeting or parting is missed,
+  invented or told twice, and a list of who sees whom that was right before a turn is right once its
+  report is applied.
 - No call can overflow or index out of range.
 - A door recomputes only the views whose light falls on it, and a step at most one. Asking what
   someone sees recomputes none.
+- A turn works out each view at most once, and only for someone who was added or moved, or whose light
+  fell on a door that ends up changed.
 - Working out a view stops at the range, or as soon as walls have blocked all its light. Its rectangle
   is the smallest that holds its light.
 
@@ -96,8 +144,9 @@ Where the proofs stop:
 - They take the rule in sight.stet as given. That it means what "How sight works" says of diamonds,
   cracks and grazing is only tested, on examples and against a separate ray tracer.
 - They don't limit time or memory. The figures above were measured, and no test holds the library to
-  them. It's only tested that a view doesn't visit the same tile over and over, and that a door with
-  no light on it is quick however far the characters see.
+  them. It's only tested that a view doesn't visit the same tile over and over, that a door with no
+  light on it is quick however far the characters see, and that among those 10,000 characters a turn
+  of one step takes under 0.5 ms, and one in which all step at most three times as long as single calls.
 - All of the C++ is only tested, including the wrapper sightlines.hpp and its use from threads. Those
   tests play long games on the built library, with sanitizers that catch a leak in the wrapper, and
   make the wrapper's allocations fail.

@@ -19,7 +19,7 @@ No wrong view or report was found. What was tried, through the C++ wrapper:
    the rule, but no claim covered it.
 
 ### Gaps for the owner to decide
-Each of these is a question at the top of NOTES.md.
+The owner has since chosen to keep all three as they are.
 - **Open doorways.** With one door open in an empty room of 9 by 5, she misses the doorway in 12% of
   all pairs of her place and the door's. In one of 21 by 5 it's 40%. She saw every wall each time.
 - **Memory with a long range.** In a diagonal corridor across a map of 4001 by 4001, each character
