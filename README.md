@@ -146,7 +146,8 @@ Where the proofs stop:
 - They don't limit time or memory. The figures above were measured, and no test holds the library to
   them. It's only tested that a view doesn't visit the same tile over and over, that a door with no
   light on it is quick however far the characters see, and that among those 10,000 characters a turn
-  of one step takes under 0.5 ms, and one in which all step at most three times as long as single calls.
+  of one step takes under 0.5 ms, and one in which all step at most three times as long as single
+  calls.
 - All of the C++ is only tested, including the wrapper sightlines.hpp and its use from threads. Those
   tests play long games on the built library, with sanitizers that catch a leak in the wrapper, and
   make the wrapper's allocations fail.
