@@ -1,14 +1,21 @@
 # Notes
 
 ## Open questions
-None.
+1. **Should a longer range let her see someone who can't see her?** The ticket on ranges says that her
+   sight goes by her own range, but doesn't lift rule 1. The two clash when only one of two characters
+   has the other within range. Rule 1 is kept there: neither sees the other, and they haven't met.
+   Her tiles still go by her own range. So an archer can see a goblin's tile and not the goblin, and
+   someone with a range of 0 is seen only from her own tile. The other fair choice is that both see
+   each other, but then a blinded character would see a goblin on a tile that isn't in her view.
 
 ## Rules that must always hold
-1. **No unfair ambush.** If a goblin can see her, she can see it.
-2. **No stale view.** After any step, door or turn, every view is what a fresh calculation would give.
-3. **No gaps in the walls.** In an empty room, she sees every wall of it that's within range.
-4. **No seeing through walls.** She sees a tile exactly when it's within range and a straight line
-   reaches its center, or if it blocks, the diamond inside it. She sees nothing outside a sealed room.
+1. **No unfair ambush.** If a goblin can see her, she can see it, whatever their ranges.
+2. **No stale view.** After any step, door, change of range or turn, every view is what a fresh
+   calculation would give.
+3. **No gaps in the walls.** In an empty room, she sees every wall of it that's within her range.
+4. **No seeing through walls.** She sees a tile exactly when it's within her range and a straight
+   line reaches its center, or if it blocks, the diamond inside it. She sees nothing outside a sealed
+   room.
 5. **The engine's picture never drifts.** Each report holds just the tiles that entered or left each
    view, and no call changes a view and then throws. That goes for a turn's report too.
 6. **A refused call changes nothing,** and no argument can crash the game, unless memory runs out.
@@ -29,15 +36,19 @@ None.
 - An open doorway is floor, so she may miss it at a glancing angle. Being its witness doesn't put it in
   her view.
 - A single call doesn't report a door that stays in view, though it has opened or closed. A turn does.
-- Each side of the map is 1 to 2^29 tiles, and the range is 0 to 2^31 - 1.
-- A call with two faults is refused for the earlier argument: the id before the tile, and the map's
-  size before the range.
+- Each side of the map is 1 to 2^29 tiles, and a range is 0 to 2^31 - 1.
+- Everyone who's added starts with the dungeon's range, even if that id had another before. She keeps
+  a range that's set for her until it's set again or she's removed.
+- Two characters see each other just when each has the other's tile in view, so the shorter of their
+  ranges decides. A door's witnesses go by their own ranges, as their tiles do.
+- A call with two faults is refused for the earlier argument: the id before the tile or the range, and
+  the map's size before the range.
 - A turn is refused at the first action that a single call would refuse, on the dungeon as the earlier
   actions left it. It gives that action's reason and its place, counting from 0.
 - A turn's report compares only before with after. An id that's removed and added again is the same
   character, and someone who's off the map neither sees nor is seen.
 - A door's witnesses are those on the map after the turn who saw its tile before, or see it after.
-- A turn works out each view at most once, and only for someone who was added or moved, or whose light
-  fell on a door that ends up changed.
+- A turn works out each view at most once, and only for someone who was added or moved, whose range was
+  set, or whose light fell on a door that ends up changed.
 - With 10,000 characters in the rooms of a map of 1001 by 1001 and a range of 12, a turn in which all
   step takes at most three times as long as single calls, and a turn of one step under 0.5 ms.
