@@ -2,10 +2,15 @@
 
 part of sightlines
 
+// Where a character stands, and how far she sees. On a given map, that settles her view.
+data Viewpoint { position: Tile, range: Range }
+
+fn Character.viewpoint(self) -> Viewpoint { Viewpoint { position: @position, range: @range } }
+
 // What some actions would change. All else is as the dungeon has it.
 type Draft {
-  // Where each character that they name ends up, or none if she's off the map.
-  places: Map<Id, Tile?> = Map(),
+  // How each character that they name ends up, or none if she's off the map.
+  viewpoints: Map<Id, Viewpoint?> = Map(),
   // Whether each door that they name ends up open.
   doors: Map<Tile, Bool> = Map(),
 }
@@ -25,16 +30,18 @@ fn Dungeon.draft(self, actions: [Action]) -> Draft fails Refusal {
 
     proof draft.objects_rightly(self, actions[..place], action)
     if draft.objection(self, action) is some(problem) { fail Refusal { problem, place } }
-    draft.record(action)
+    draft.record(self, action)
   }
 
   draft
 }
 
-fn Draft.record(edit self, action: Action) {
+fn Draft.record(edit self, dungeon: Dungeon, action: Action) {
   match action {
-    :add(id, position) | :move(id, position) => @places[id] = position
-    :remove(id) => @places[id] = none
+    :add(id, position) => @viewpoints[id] = Viewpoint { position, range: dungeon.range }
+    :move(id, position) =>
+      @viewpoints[id] = @viewpoint_of(dungeon, id).map(was => Viewpoint { ..was, position })
+    :remove(id) => @viewpoints[id] = none
     :set_door(door, is_open) => @doors[door] = is_open
   }
 }
@@ -52,19 +59,23 @@ fn Draft.objection(self, dungeon: Dungeon, action: Action) -> Problem? {
   }
 }
 
-fn Draft.has(self, dungeon: Dungeon, id: Id) -> Bool {
-  if @places.get(id) is some(place) { place is not none } else { dungeon.characters.has(id) }
+fn Draft.viewpoint_of(self, dungeon: Dungeon, id: Id) -> Viewpoint? {
+  if @viewpoints.get(id) is some(entry) { entry } else { dungeon.characters.get(id)?.viewpoint() }
 }
 
-fn Draft.removes(self, id: Id) -> Bool { @places.get(id) is some(place) and place is none }
+fn Draft.has(self, dungeon: Dungeon, id: Id) -> Bool { @viewpoint_of(dungeon, id) is not none }
+
+fn Draft.removes(self, id: Id) -> Bool { @viewpoints.get(id) is some(entry) and entry is none }
 
 fn Draft.is_open(self, dungeon: Dungeon, tile: Tile) -> Bool {
   @doors.get(tile) else dungeon.grid.is_open(tile)
 }
 
 fn Draft.is_occupied(self, dungeon: Dungeon, tile: Tile) -> Bool {
-  @places.any((_, place) => place == tile)
-    or dungeon.characters.any((id, character) => character.position == tile and not @places.has(id))
+  @viewpoints.any((_, entry) => entry?.position == tile)
+    or dungeon.characters.any(
+      (id, character) => character.position == tile and not @viewpoints.has(id)
+    )
 }
 
 // The doors that don't end up as they are on this map, row by row.

@@ -129,4 +129,6 @@ fn put_in(edit characters: Map<Id, Character>, take patch: Patch) {
   }
 }
 
-fn Character.stand_in(position: Tile) -> Character { Character { position, view: View.empty() } }
+fn Character.stand_in(position: Tile) -> Character {
+  Character { position, range: 0, view: View.empty() }
+}

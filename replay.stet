@@ -14,6 +14,18 @@ spec fn position_after(start: Tile?, actions: [Action], id: Id) -> Tile? {
   }
 }
 
+// The range that a character would have, if she started with `start`. It's none while she's off the
+// map, and `usual` each time that she's added.
+spec fn range_after(start: Int?, usual: Int, actions: [Action], id: Id) -> Int? {
+  last = actions.last() else return start
+  earlier = range_after(start, usual, actions[..actions.size - 1], id)
+  match last {
+    :add(who, _) if who == id => usual
+    :remove(who) if who == id => none
+    else => earlier
+  }
+}
+
 spec fn is_open_after(map: Grid, actions: [Action], tile: Tile) -> Bool {
   last = actions.last() else return map.is_open_at(tile.x, tile.y)
   match last {
@@ -40,6 +52,10 @@ spec fn roster_without(roster: [Id], id: Id) -> [Id] {
 
 spec fn Dungeon.position_after(self, actions: [Action], id: Id) -> Tile? {
   position_after(@position_of(id), actions, id)
+}
+
+spec fn Dungeon.range_after(self, actions: [Action], id: Id) -> Int? {
+  range_after(@range_of(id), @range, actions, id)
 }
 
 // Why an action would be refused after those that are `done`, if it would.
@@ -79,5 +95,6 @@ spec fn Dungeon.results_from(self, was: Dungeon, actions: [Action]) -> Bool {
       @grid.is_open_at(tile.x, tile.y) == is_open_after(was.grid, actions, tile)
     })
     and (every id: Id { @position_of(id) == was.position_after(actions, id) })
+    and (every id: Id { @range_of(id) == was.range_after(actions, id) })
     and @roster() == roster_after(was.roster(), actions)
 }

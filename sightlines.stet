@@ -32,19 +32,22 @@ pub data ViewChange { character: Id, entered: List<Tile>, left: List<Tile> }
 
 fn ViewChange.is_empty(self) -> Bool { @entered.is_empty() and @left.is_empty() }
 
-type Character { position: Tile, view: View }
+type Character { position: Tile, range: Range, view: View }
 
-// A map, and the characters on it.
+// A map, and the characters on it. Its range is the one that each of them starts with.
 pub type Dungeon { grid: Grid, range: Range, characters: Map<Id, Character> }
   // **No stale view.** Also, everyone stands on an open tile.
   claim every _, character in @characters {
     @grid.is_open_at(character.position.x, character.position.y)
-      and character.view.is_fresh(@grid, character.position, @range)
+      and character.view.is_fresh(@grid, character.position, character.range)
   }
 
   claim every method { @range == old @range }
   claim every method except [set_door, play] { identical(@grid, old @grid) }
   claim every method except [add, remove, play] { @roster() == (old self).roster() }
+  claim every method except [add, remove, play] {
+    every id: Id { @range_of(id) == (old self).range_of(id) }
+  }
 
   // A step works out one view, and a removal only reads a stored one. `every method` covers just
   // those that edit a dungeon, so each question has a claim of its own.
@@ -53,12 +56,15 @@ pub type Dungeon { grid: Grid, range: Range, characters: Map<Id, Character> }
 
 spec fn Dungeon.position_of(self, id: Id) -> Tile? { @characters.get(id)?.position }
 
+spec fn Dungeon.range_of(self, id: Id) -> Int? { @characters.get(id)?.range }
+
 // Everyone's ids, in the order that they're reported in.
 spec fn Dungeon.roster(self) -> [Id] { @characters.keys() }
 
 // What a character should see. This goes by the map as it is now, and not by her stored view.
 spec fn Dungeon.is_visible(self, id: Id, tile: Tile) -> Bool {
-  @position_of(id) is some(eye) and sight.is_visible(@grid, eye, @range, tile)
+  @characters.get(id) is some(viewer)
+    and sight.is_visible(@grid, viewer.position, viewer.range, tile)
 }
 
 spec fn Dungeon.has_in_view(self, viewer: Id, target: Id) -> Bool {
@@ -73,6 +79,13 @@ spec fn Dungeon.is_on_map(self, tile: Tile) -> Bool {
 spec fn Dungeon.has_placed(self, was: Dungeon, id: Id, position: Tile?) -> Bool {
   every other: Id {
     @position_of(other) == if other == id { position } else { was.position_of(other) }
+  }
+}
+
+// Whether a character now has `range`, and everyone else has the range that they had.
+spec fn Dungeon.has_given_range(self, was: Dungeon, id: Id, range: Int?) -> Bool {
+  every other: Id {
+    @range_of(other) == if other == id { range } else { was.range_of(other) }
   }
 }
 
@@ -162,13 +175,15 @@ export fn Dungeon.add(edit self, id: Id, position: Tile) -> ViewChange fails Pro
 
   claim if succeeds { result.is_in_order() }
 
+  claim if succeeds { @has_given_range(old self, id, @range) }
+
   // She comes last.
   claim if succeeds { @roster() == (old self).roster() + [id] }
 
   if @characters.has(id) { fail :id_in_use }
   check_standing_room(@grid, position)
 
-  character = Character { position, view: View(@grid, position, @range) }
+  character = Character { position, range: @range, view: View(@grid, position, @range) }
   entered = character.view.list()
   @characters[id] = character
   ViewChange { character: id, entered, left: [] }
@@ -200,7 +215,7 @@ export fn Dungeon.move(edit self, id: Id, position: Tile) -> ViewChange fails Pr
   check_standing_room(@grid, position)
 
   character.position = position
-  character.look(id, @grid, @range)
+  character.look(id, @grid)
 }
 
 // Takes a character off the map. Her whole view is reported as having left.
@@ -212,6 +227,8 @@ export fn Dungeon.remove(edit self, id: Id) -> ViewChange fails Problem {
   }
 
   claim if succeeds { result.is_in_order() }
+
+  claim if succeeds { @has_given_range(old self, id, none) }
 
   // The last one moves into the gap, and the rest keep their places.
   spec was = (old self).roster()
@@ -251,8 +268,12 @@ export fn Dungeon.set_door(edit self, door: Tile, is_open: Bool) -> List<ViewCha
   claim if succeeds { follow_roster(result, @roster()) }
 
   // Only the views whose light falls on the door are worked out again.
-  claim before shadowcast.cast(_, eye, _) {
-    (old @grid).is_open(door) != is_open and sight.is_exposed(old @grid, eye, old @range, door)
+  claim before shadowcast.cast(_, eye, range) {
+    (old @grid).is_open(door) != is_open and any _, character in old @characters {
+      character.position == eye
+        and character.range == range
+        and sight.is_exposed(old @grid, eye, range, door)
+    }
   }
 
   claim shadowcast.cast.calls.size
@@ -264,14 +285,15 @@ export fn Dungeon.set_door(edit self, door: Tile, is_open: Bool) -> List<ViewCha
 
   @grid.set_open(door, is_open)
   prove every _, character in @characters {
-    character.view.depends_on(door) or character.view.is_fresh(@grid, character.position, @range)
+    character.view.depends_on(door)
+      or character.view.is_fresh(@grid, character.position, character.range)
   } by {
     if not character.view.depends_on(door) {
-      character.view.stays_fresh(old @grid, @grid, character.position, @range)
+      character.view.stays_fresh(old @grid, @grid, character.position, character.range)
     }
   }
 
-  refresh_views(edit @characters, @grid, @range, door)
+  refresh_views(edit @characters, @grid, door)
 }
 
 // The tiles that a character sees, row by row.
@@ -362,23 +384,22 @@ fn check_standing_room(map: Grid, tile: Tile) fails Problem {
 }
 
 // Works out again just the views that depend on a door, and reports those that changed.
-fn refresh_views(
-  edit characters: Map<Id, Character>,
-  map: Grid,
-  range: Range,
-  door: Tile,
-) -> List<ViewChange> {
+fn refresh_views(edit characters: Map<Id, Character>, map: Grid, door: Tile) -> List<ViewChange> {
   proved require every _, character in characters {
     map.contains(character.position)
       and (character.view.depends_on(door)
-        or character.view.is_fresh(map, character.position, range))
+        or character.view.is_fresh(map, character.position, character.range))
   }
 
   claim every id: Id {
     characters.get(id)?.position == (old characters).get(id)?.position
+      and characters.get(id)?.range == (old characters).get(id)?.range
   }
 
-  claim every _, character in characters { character.view.is_fresh(map, character.position, range) }
+  claim every _, character in characters {
+    character.view.is_fresh(map, character.position, character.range)
+  }
+
   claim lists_changes(result, old characters, characters)
   claim every change in result { change.is_in_order() }
 
@@ -388,13 +409,14 @@ fn refresh_views(
   for id, edit character in characters {
     invariant every other: Id {
       characters.get(other)?.position == (old characters).get(other)?.position
+        and characters.get(other)?.range == (old characters).get(other)?.range
     }
 
     invariant every other, standing in characters {
       if _rest.has(other) {
         identical(standing, (old characters)[other])
       } else {
-        standing.view.is_fresh(map, standing.position, range)
+        standing.view.is_fresh(map, standing.position, standing.range)
       }
     }
 
@@ -403,7 +425,7 @@ fn refresh_views(
 
     if not character.view.depends_on(door) { continue }
 
-    change = character.look(id, map, range)
+    change = character.look(id, map)
     if not change.is_empty() { changes.push(change) }
   }
 
@@ -411,14 +433,15 @@ fn refresh_views(
 }
 
 // Works out the view afresh, and returns how it changed.
-fn Character.look(edit self, id: Id, map: Grid, range: Range) -> ViewChange {
+fn Character.look(edit self, id: Id, map: Grid) -> ViewChange {
   require map.contains(@position)
   claim @position == old @position
-    and @view.is_fresh(map, @position, range)
+    and @range == old @range
+    and @view.is_fresh(map, @position, @range)
     and result.character == id
   claim result.leads(old @view, @view) and result.is_in_order()
   claim if result.is_empty() { looks_the_same(old @view, @view) }
 
-  before = replace(edit @view, View(map, @position, range))
+  before = replace(edit @view, View(map, @position, @range))
   ViewChange { character: id, entered: @view.without(before), left: before.without(@view) }
 }

@@ -85,9 +85,9 @@ spec fn Dungeon.may_need_view(self, actions: [Action], id: Id) -> Bool {
   opaque
 
   (any action in actions { action is :add(who, _) | :move(who, _) and who == id })
-    or (@position_of(id) is some(eye) and any door: Tile {
+    or (@characters.get(id) is some(viewer) and any door: Tile {
       is_open_after(@grid, actions, door) != @grid.is_open(door)
-        and sight.is_exposed(@grid, eye, @range, door)
+        and sight.is_exposed(@grid, viewer.position, viewer.range, door)
     })
 }
 
@@ -126,8 +126,8 @@ export fn Dungeon.play(edit self, actions: [Action]) -> TurnReport fails Refusal
 
   // Each view is worked out at most once, and only if it may have changed.
   claim never uses shadowcast.cast except [look_for]
-  claim before look_for(_, who, _, _, _) { not look_for(id: who) called }
-  claim before look_for(_, who, _, _, _) { (old self).may_need_view(actions, who) }
+  claim before look_for(_, who, _, _) { not look_for(id: who) called }
+  claim before look_for(_, who, _, _) { (old self).may_need_view(actions, who) }
 
   draft = @draft(actions)
   doors = draft.changed_doors(@grid)
@@ -136,7 +136,7 @@ export fn Dungeon.play(edit self, actions: [Action]) -> TurnReport fails Refusal
   swing(edit @grid, doors)
   places = places_to_look_from(@characters, draft, doors)
   proof looks_only_where_needed(old self, actions, draft, doors, places)
-  patch = look_again(places, @grid, @range)
+  patch = look_again(places, @grid)
   proof patch_is_right(old self, draft, doors, @grid, places, patch)
   parted = pairs_parted_by(patch, @characters)
   spec applied = patch
@@ -170,27 +170,27 @@ fn swing(edit map: Grid, doors: [Tile]) {
   for door in doors { map.set_open(door, not map.is_open(door)) }
 }
 
-// Where the turn leaves each character whose view may have changed, or none if she's off the map.
+// How the turn leaves each character whose view may have changed, or none if she's off the map.
 fn places_to_look_from(
   characters: Map<Id, Character>,
   draft: Draft,
   doors: [Tile],
-) -> Map<Id, Tile?> {
+) -> Map<Id, Viewpoint?> {
   claim lists_places(result, characters, draft, doors)
 
-  var places = copy draft.places
+  var places = copy draft.viewpoints
   for id, character in characters {
     invariant every other: Id {
       places.get(other)
         == if _rest.has(other) {
-          draft.places.get(other)
+          draft.viewpoints.get(other)
         } else {
           place_to_look_from(characters, draft, doors, other)
         }
     }
 
-    if doors.any(door => character.view.depends_on(door)) and not draft.places.has(id) {
-      places[id] = character.position
+    if doors.any(door => character.view.depends_on(door)) and not draft.viewpoints.has(id) {
+      places[id] = character.viewpoint()
     }
   }
 
@@ -198,27 +198,23 @@ fn places_to_look_from(
 }
 
 // Works out one view for each of these characters who's on the map.
-fn look_again(places: Map<Id, Tile?>, map: Grid, range: Range) -> Patch {
+fn look_again(places: Map<Id, Viewpoint?>, map: Grid) -> Patch {
   proved require every _, place in places {
-    if place is some(position) { map.is_open(position) }
+    if place is some(viewpoint) { map.is_open(viewpoint.position) }
   }
 
-  claim looks_from(result, places, map, range)
-  claim before look_for(_, who, _, _, _) { not look_for(id: who) called }
-  claim before look_for(_, who, _, _, _) { places.get(who) is some(place) and place is not none }
+  claim looks_from(result, places, map)
+  claim before look_for(_, who, _, _) { not look_for(id: who) called }
+  claim before look_for(_, who, _, _) { places.get(who) is some(place) and place is not none }
 
   var patch = Patch()
   for id, place in places {
     invariant every other: Id {
-      if _rest.has(other) {
-        not patch.has(other)
-      } else {
-        has_looked(patch, places, map, range, other)
-      }
+      if _rest.has(other) { not patch.has(other) } else { has_looked(patch, places, map, other) }
     }
 
-    if place is some(position) {
-      look_for(edit patch, id, position, map, range)
+    if place is some(viewpoint) {
+      look_for(edit patch, id, viewpoint, map)
     } else {
       patch[id] = none
     }
@@ -228,9 +224,10 @@ fn look_again(places: Map<Id, Tile?>, map: Grid, range: Range) -> Patch {
 }
 
 // All of a turn's views are worked out here, so that its claims can count them for each character.
-fn look_for(edit patch: Patch, id: Id, position: Tile, map: Grid, range: Range) {
-  require map.contains(position)
+fn look_for(edit patch: Patch, id: Id, viewpoint: Viewpoint, map: Grid) {
+  require map.contains(viewpoint.position)
   claim shadowcast.cast.calls.size <= 1
 
-  patch[id] = Character { position, view: View(map, position, range) }
+  Viewpoint { position, range } = viewpoint
+  patch[id] = Character { position, range, view: View(map, position, range) }
 }

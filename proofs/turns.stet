@@ -14,8 +14,10 @@ spec fn is_named(id: Id, actions: [Action]) -> Bool {
 }
 
 spec fn Draft.position_of(self, dungeon: Dungeon, id: Id) -> Tile? {
-  if @places.get(id) is some(place) { place } else { dungeon.position_of(id) }
+  @viewpoint_of(dungeon, id)?.position
 }
+
+spec fn Draft.range_of(self, dungeon: Dungeon, id: Id) -> Int? { @viewpoint_of(dungeon, id)?.range }
 
 // Whether a draft's doors are on the map, and everyone stands on an open tile of it.
 spec fn Draft.is_sound(self, dungeon: Dungeon) -> Bool {
@@ -32,10 +34,11 @@ spec fn Draft.follows(self, dungeon: Dungeon, actions: [Action]) -> Bool {
   (every id: Id {
     @position_of(dungeon, id) == dungeon.position_after(actions, id)
   })
+    and (every id: Id { @range_of(dungeon, id) == dungeon.range_after(actions, id) })
     and (every tile: Tile {
       @is_open(dungeon, tile) == is_open_after(dungeon.grid, actions, tile)
     })
-    and every id: Id { @places.has(id) == is_named(id, actions) }
+    and every id: Id { @viewpoints.has(id) == is_named(id, actions) }
 }
 
 proof fn Draft.objects_rightly(self, dungeon: Dungeon, done: [Action], action: Action) {
@@ -48,7 +51,7 @@ spec fn lights_any(view: View, doors: [Tile]) -> Bool {
 }
 
 spec fn lists_places(
-  places: Map<Id, Tile?>,
+  places: Map<Id, Viewpoint?>,
   characters: Map<Id, Character>,
   draft: Draft,
   doors: [Tile],
@@ -64,36 +67,36 @@ spec fn place_to_look_from(
   draft: Draft,
   doors: [Tile],
   id: Id,
-) -> Tile?? {
-  if draft.places.has(id) { return draft.places.get(id) }
+) -> Viewpoint?? {
+  if draft.viewpoints.has(id) { return draft.viewpoints.get(id) }
   character = try characters.get(id)
-  if lights_any(character.view, doors) { some(some(character.position)) } else { none }
+  if lights_any(character.view, doors) { some(some(character.viewpoint())) } else { none }
 }
 
 // The rule that a Dungeon keeps for each of its characters.
-spec fn is_sound(character: Character, map: Grid, range: Range) -> Bool {
+spec fn is_sound(character: Character, map: Grid) -> Bool {
   map.is_open_at(character.position.x, character.position.y)
-    and character.view.is_fresh(map, character.position, range)
+    and character.view.is_fresh(map, character.position, character.range)
 }
 
-spec fn looks_from(patch: Patch, places: Map<Id, Tile?>, map: Grid, range: Range) -> Bool {
-  every id: Id { has_looked(patch, places, map, range, id) }
+spec fn looks_from(patch: Patch, places: Map<Id, Viewpoint?>, map: Grid) -> Bool {
+  every id: Id { has_looked(patch, places, map, id) }
 }
 
-spec fn has_looked(patch: Patch, places: Map<Id, Tile?>, map: Grid, range: Range, id: Id) -> Bool {
+spec fn has_looked(patch: Patch, places: Map<Id, Viewpoint?>, map: Grid, id: Id) -> Bool {
   patch.has(id) == places.has(id)
     and if patch.get(id) is some(entry) and places.get(id) is some(place) {
-      entry?.position == place and if entry is some(character) { is_sound(character, map, range) }
+      entry?.viewpoint() == place and if entry is some(character) { is_sound(character, map) }
     }
 }
 
-// With the patch, everyone is where the draft says, and has a fresh view of the new map.
+// With the patch, everyone is as the draft says, and has a fresh view of the new map.
 proof fn patch_is_right(
   was: Dungeon,
   draft: Draft,
   doors: [Tile],
   map: Grid,
-  places: Map<Id, Tile?>,
+  places: Map<Id, Viewpoint?>,
   patch: Patch,
 ) {
   require map.width == was.grid.width, map.height == was.grid.height
@@ -101,17 +104,16 @@ proof fn patch_is_right(
     map.is_open(tile) == (was.grid.is_open(tile) != doors.has(tile))
   }
 
-  require lists_places(places, was.characters, draft, doors),
-    looks_from(patch, places, map, was.range)
+  require lists_places(places, was.characters, draft, doors), looks_from(patch, places, map)
   claim every id: Id {
-    patched(patch, was.characters, id)?.position == draft.position_of(was, id)
+    patched(patch, was.characters, id)?.viewpoint() == draft.viewpoint_of(was, id)
   }
 
   claim every id: Id {
-    if patched(patch, was.characters, id) is some(character) { is_sound(character, map, was.range) }
+    if patched(patch, was.characters, id) is some(character) { is_sound(character, map) }
   } by {
     if not patch.has(id) and was.characters.get(id) is some(character) {
-      character.view.stays_fresh(was.grid, map, character.position, was.range)
+      character.view.stays_fresh(was.grid, map, character.position, character.range)
     }
   }
 }
@@ -285,7 +287,7 @@ proof fn looks_only_where_needed(
   actions: [Action],
   draft: Draft,
   doors: [Tile],
-  places: Map<Id, Tile?>,
+  places: Map<Id, Viewpoint?>,
 ) {
   require draft.follows(was, actions), lists_places(places, was.characters, draft, doors)
   require every door in doors { draft.is_open(was, door) != was.grid.is_open(door) }
