@@ -73,12 +73,15 @@ fn pairs_parted_by(patch: Patch, characters: Map<Id, Character>) -> List<Pair> {
           == (earlier.has(pair) or any passed in found[..done] {
             others[passed] != id
               and not would_see(patch, characters, id, others[passed])
+              and can_see(character, characters.get(others[passed]))
               and pair == Pair.of(id, others[passed])
           })
       }
 
       other = others[at]
-      if other != id and not would_see(patch, characters, id, other) {
+      if other != id
+          and not would_see(patch, characters, id, other)
+          and can_see(character, characters.get(other)) {
         pairs.push(Pair.of(id, other))
       }
     }
@@ -107,7 +110,11 @@ fn locate(patch: Patch, characters: Map<Id, Character>) -> (List<Tile>, List<Id>
 fn would_see(patch: Patch, characters: Map<Id, Character>, id: Id, other: Id) -> Bool {
   patched(patch, characters, id) is some(viewer)
     and patched(patch, characters, other) is some(target)
-    and viewer.view.has(target.position)
+    and viewer.sees(target)
+}
+
+fn can_see(viewer: Character, other: read Character?) -> Bool {
+  other is some(target) and viewer.sees(target)
 }
 
 // Reports each door with its witnesses. Anyone who saw one had light on it, so she's in the patch.

@@ -45,14 +45,14 @@ pub type Dungeon { grid: Grid, range: Range, characters: Map<Id, Character> }
   claim every method { @range == old @range }
   claim every method except [set_door, play] { identical(@grid, old @grid) }
   claim every method except [add, remove, play] { @roster() == (old self).roster() }
-  claim every method except [add, remove, play] {
+  claim every method except [add, remove, set_range, play] {
     every id: Id { @range_of(id) == (old self).range_of(id) }
   }
 
-  // A step works out one view, and a removal only reads a stored one. `every method` covers just
-  // those that edit a dungeon, so each question has a claim of its own.
+  // A step or a change of range works out one view, and a removal only reads a stored one.
+  // `every method` covers just those that edit a dungeon, so each question has a claim of its own.
   claim every method except [set_door, play] { shadowcast.cast.calls.size <= 1 }
-  claim every method except [add, move, set_door, play] { shadowcast.cast never called }
+  claim every method except [add, move, set_range, set_door, play] { shadowcast.cast never called }
 
 spec fn Dungeon.position_of(self, id: Id) -> Tile? { @characters.get(id)?.position }
 
@@ -67,8 +67,15 @@ spec fn Dungeon.is_visible(self, id: Id, tile: Tile) -> Bool {
     and sight.is_visible(@grid, viewer.position, viewer.range, tile)
 }
 
-spec fn Dungeon.has_in_view(self, viewer: Id, target: Id) -> Bool {
+spec fn Dungeon.sees_tile_of(self, viewer: Id, target: Id) -> Bool {
   @position_of(target) is some(tile) and @is_visible(viewer, tile)
+}
+
+// Whether one character should see another. The shorter of their two ranges decides.
+spec fn Dungeon.has_in_view(self, viewer: Id, target: Id) -> Bool {
+  @characters.get(viewer) is some(a)
+    and @characters.get(target) is some(b)
+    and sight.is_visible(@grid, a.position, min(a.range, b.range), b.position)
 }
 
 spec fn Dungeon.is_on_map(self, tile: Tile) -> Bool {
@@ -128,8 +135,8 @@ spec fn reports_all(changes: [ViewChange], was: Dungeon, now: Dungeon) -> Bool {
     }
 }
 
-// `blocking` has a byte for each tile, row by row, which is 0 if the tile is open. A character sees
-// as far as `range`, measured in a straight line between the centers of tiles.
+// `blocking` has a byte for each tile, row by row, which is 0 if the tile is open. Until her own
+// is set, a character sees as far as `range`, in a straight line between the centers of tiles.
 export fn Dungeon.new(width: Int, height: Int, blocking: [u8], range: Int) -> Dungeon
     fails Problem {
   spec fits = 1 <= width <= 1 << 29 and 1 <= height <= 1 << 29 and blocking.size == width * height
@@ -215,6 +222,31 @@ export fn Dungeon.move(edit self, id: Id, position: Tile) -> ViewChange fails Pr
   check_standing_room(@grid, position)
 
   character.position = position
+  character.look(id, @grid)
+}
+
+// Sets how far a character sees, until it's set again or she's removed. No other view changes.
+export fn Dungeon.set_range(edit self, id: Id, range: Int) -> ViewChange fails Problem {
+  claim if not (old @characters).has(id) {
+    fails :unknown_character
+  } else if not (0 <= range < 1 << 31) {
+    fails :bad_range
+  } else {
+    succeeds
+  }
+
+  claim if fails { identical(self, old self) }
+  claim if succeeds {
+    @has_given_range(old self, id, range)
+      and result.character == id
+      and result.is_exact(old self, self)
+  }
+
+  claim if succeeds { result.is_in_order() }
+  claim every other: Id { @position_of(other) == (old self).position_of(other) }
+
+  edit character = @characters.get(id) else fail :unknown_character
+  character.range = Range.of(range) else fail :bad_range
   character.look(id, @grid)
 }
 
@@ -318,7 +350,8 @@ export fn Dungeon.sees_tile(self, id: Id, tile: Tile) -> Bool fails Problem {
   @character(id).view.has(tile)
 }
 
-// Whether one character sees another. The answer is the same with the two swapped.
+// Whether one character sees another, which she does if each has the other's tile in view. So the
+// answer is the same with the two swapped, whatever their ranges.
 export fn Dungeon.sees(self, viewer: Id, target: Id) -> Bool fails Problem {
   claim if @characters.has(viewer) and @characters.has(target) {
     succeeds
@@ -331,9 +364,13 @@ export fn Dungeon.sees(self, viewer: Id, target: Id) -> Bool fails Problem {
 
   // **No unfair ambush.**
   claim if succeeds { result == @has_in_view(target, viewer) }
+  claim if succeeds {
+    result == (@sees_tile_of(viewer, target) and @sees_tile_of(target, viewer))
+  }
 
   proof @sight_is_mutual()
-  @sees_tile(viewer, @character(target).position)
+  proof @views_tell_who_sees_whom()
+  @character(viewer).sees(@character(target))
 }
 
 // The other characters that this one sees, who are also just those that see her.
@@ -361,13 +398,13 @@ export fn Dungeon.in_sight_of(self, id: Id) -> List<Id> fails Problem {
   claim shadowcast.cast never called
 
   proof @sight_is_mutual()
+  proof @views_tell_who_sees_whom()
   viewer = @character(id)
   var ids = List<Id>()
   for other, character in @characters {
-    // Her stored view gives the same answer as the map does.
-    prove @position_of(other) == character.position
-    prove viewer.view.has(character.position) == @has_in_view(id, other)
-    if other != id and viewer.view.has(character.position) { ids.push(other) }
+    // Their stored views give the same answer as the map does.
+    prove viewer.sees(character) == @has_in_view(id, other)
+    if other != id and viewer.sees(character) { ids.push(other) }
   }
 
   ids
@@ -430,6 +467,12 @@ fn refresh_views(edit characters: Map<Id, Character>, map: Grid, door: Tile) -> 
   }
 
   changes
+}
+
+// **No unfair ambush.** Seeing someone's tile isn't enough: she has to be able to see back. That
+// only needs checking if her range is the shorter.
+fn Character.sees(self, other: Character) -> Bool {
+  @view.has(other.position) and (other.range >= @range or other.view.has(@position))
 }
 
 // Works out the view afresh, and returns how it changed.

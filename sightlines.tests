@@ -147,15 +147,83 @@ test "a removal moves the last character into the gap, and one who returns comes
   expect open_and_list(edit dungeon) == [30, 40, 50, 20, 10]
 }
 
-type Few = Int where 0 <= it < 4
-type Step = add(Few, u8) | move(Few, u8) | remove(Few) | door(u8, Bool)
+// The hero stands at the west end, and the dungeon's range is 2.
+fn hall() -> Dungeon {
+  var dungeon = Dungeon.new(7, 1, [0; 7], 2)
+  _ = dungeon.add(hero, at(0, 0))
+  dungeon
+}
 
-// What an engine knows: the map, who came in what order, where everyone is, and the views that the
-// reports add up to.
+// A change to the hero's view, given as the columns of row 0 that it gains and loses.
+fn change(gains: [Int] = [], loses: [Int] = []) -> ViewChange {
+  ViewChange { character: hero, entered: gains.map(x => at(x, 0)), left: loses.map(x => at(x, 0)) }
+}
+
+test "a change of range reports the tiles that entered and left" {
+  var dungeon = hall()
+  expect dungeon.set_range(hero, 4) == change(gains: [3, 4])
+  expect dungeon.set_range(hero, 4) == change()
+  expect dungeon.set_range(hero, 0) == change(loses: [1, 2, 3, 4])
+  expect dungeon.view(hero) == [at(0, 0)]
+}
+
+test "she keeps her range when she steps, but not when she's added again" {
+  var dungeon = hall()
+  expect dungeon.set_range(hero, 1) == change(loses: [2])
+  expect dungeon.move(hero, at(3, 0)) == change(gains: [2, 3, 4], loses: [0, 1])
+  _ = dungeon.remove(hero)
+  expect dungeon.add(hero, at(3, 0)) == change(gains: [1, 2, 3, 4, 5])
+}
+
+test "a bad range is refused, but a bad id comes first" {
+  var dungeon = hall()
+  bad = each(-1, 1 << 31, Int.min_value(), Int.max_value())
+  expect dungeon.set_range(9, bad) fails :unknown_character
+  expect dungeon.set_range(hero, bad) fails :bad_range
+  expect dungeon == hall()
+  expect dungeon.move(hero, at(1, 0)) == change(gains: [3])
+  expect dungeon.set_range(hero, (1 << 31) - 1) == change(gains: [4, 5, 6])
+}
+
+test "her own range is a circle" {
+  var dungeon = Dungeon.new(5, 5, [0; 25], 1)
+  _ = dungeon.add(hero, at(2, 2))
+  expect dungeon.set_range(hero, 2).entered
+    == [at(2, 0), at(1, 1), at(3, 1), at(0, 2), at(4, 2), at(1, 3), at(3, 3), at(2, 4)]
+}
+
+// **No unfair ambush.**
+test "a keen-eyed goblin sees her tile, but doesn't see her until she can see it" {
+  var dungeon = dungeon_of("@...g", range: 2)
+  _ = dungeon.set_range(goblin, 9)
+  expect dungeon.sees_tile(goblin, at(0, 0))
+  expect not dungeon.sees(goblin, hero) and not dungeon.sees(hero, goblin)
+  expect dungeon.in_sight_of(goblin) == [] and dungeon.in_sight_of(hero) == []
+
+  _ = dungeon.set_range(hero, 4)
+  expect dungeon.sees(goblin, hero) and dungeon.sees(hero, goblin)
+  expect dungeon.in_sight_of(goblin) == [hero] and dungeon.in_sight_of(hero) == [goblin]
+}
+
+test "someone who's blinded sees and is seen only on her own tile" {
+  var dungeon = dungeon_of("@g")
+  _ = dungeon.set_range(hero, 0)
+  expect not dungeon.sees(goblin, hero) and not dungeon.sees(hero, goblin)
+  _ = dungeon.move(goblin, at(0, 0))
+  expect dungeon.sees(goblin, hero) and dungeon.sees(hero, goblin)
+}
+
+type Few = Int where 0 <= it < 4
+type Step = add(Few, u8) | move(Few, u8) | remove(Few) | door(u8, Bool) | set_range(Few, u8)
+
+// What an engine knows: the map, who came in what order, where everyone is, how far they see, and
+// the views that the reports add up to.
 type Engine {
   picture: Picture,
+  range: Int,
   order: List<Id> = [],
   positions: Map<Id, Tile> = Map(),
+  ranges: Map<Id, Int> = Map(),
   views: Map<Id, Set<Tile>> = Map(),
 }
 
@@ -172,7 +240,7 @@ fn Engine.objection(self, step: Step) -> Problem? {
   size = @picture.marks.size
   match step {
     :add(id, _) if @order.has(id) => :id_in_use
-    :move(id, _) | :remove(id) if not @order.has(id) => :unknown_character
+    :move(id, _) | :remove(id) | :set_range(id, _) if not @order.has(id) => :unknown_character
     :add(_, place) | :move(_, place) if @picture.marks[Int(place) % size] == '#' => :blocked
     :door(place, false) if @positions.values().has(@picture.tiles()[Int(place) % size]) => :occupied
     else => none
@@ -185,6 +253,7 @@ fn Engine.play(edit self, edit dungeon: Dungeon, step: Step) {
     :add(id, place) => {
       @apply(dungeon.add(id, tiles[Int(place) % tiles.size]))
       @positions[id] = tiles[Int(place) % tiles.size]
+      @ranges[id] = @range
       @order.push(id)
     }
     :move(id, place) => {
@@ -206,12 +275,16 @@ fn Engine.play(edit self, edit dungeon: Dungeon, step: Step) {
         == @order.filter(id => @views[id] != before[id])
       @picture.marks[Int(place) % tiles.size] = if is_open { '.' } else { '#' }
     }
+    :set_range(id, range) => {
+      @apply(dungeon.set_range(id, range % 16))
+      @ranges[id] = range % 16
+    }
   }
 }
 
 // **No stale view,** and **the engine's picture never drifts.**
 test "the reports add up to fresh views" (seed: u32, range: u8, steps: List<Step>) {
-  var engine = Engine { picture: Picture.random(seed) }
+  var engine = Engine { picture: Picture.random(seed), range: range % 12 }
   picture = copy engine.picture
   var dungeon = Dungeon.new(picture.width, picture.height, picture.blocking(), range % 12)
   for step in steps {
@@ -226,11 +299,17 @@ test "the reports add up to fresh views" (seed: u32, range: u8, steps: List<Step
     expect refusal == objection
 
     for id, position in engine.positions {
-      fresh = plain.view(engine.picture, position, range % 12)
+      fresh = plain.view(engine.picture, position, engine.ranges[id])
       expect dungeon.view(id) == fresh and engine.views[id] == Set.of(fresh)
-      expect dungeon.in_sight_of(id)
-        == engine.order.filter(other => other != id and fresh.has(engine.positions[other]))
-      for other, _ in engine.positions { expect dungeon.sees(id, other) == dungeon.sees(other, id) }
+      expect dungeon.in_sight_of(id) == engine.order.filter(
+        other => other != id
+          and fresh.has(engine.positions[other])
+          and engine.views[other].has(position)
+      )
+      for other, _ in engine.positions {
+        expect dungeon.sees(id, other) == dungeon.sees(other, id)
+        expect dungeon.sees(id, other) == (other == id or dungeon.in_sight_of(id).has(other))
+      }
     }
   }
 }

@@ -154,6 +154,16 @@ test "a witness may have left the door behind or just arrived, but can't have go
   expect played.doors == [opened(2, [1, 4])]
 }
 
+// **No unfair ambush.**
+test "two meet and part at the shorter of their ranges" {
+  var dungeon = dungeon_of(".......", [(1, at(0)), (2, at(6))], range: 2)
+  _ = dungeon.set_range(each(1, 2), 4)
+  for (x, met, parted) in [(4, 0, 0), (2, 1, 0), (3, 0, 1), (6, 0, 0)] {
+    played = dungeon.play([:move(2, at(x))])
+    expect played.met.size == met and played.parted.size == parted
+  }
+}
+
 // A slow model of a dungeon, whose views come from the ray tracer.
 type World { picture: Picture, range: Int, order: List<Id> = [], positions: Map<Id, Tile> = Map() }
 

@@ -1,4 +1,4 @@
-// The terms and the lemma that the proofs of a Dungeon's methods use.
+// The terms and the lemmas that the proofs of a Dungeon's methods use.
 
 part of sightlines
 
@@ -41,8 +41,24 @@ proof fn Dungeon.sight_is_mutual(self) {
   claim every a: Id {
     every b: Id { @has_in_view(a, b) == @has_in_view(b, a) }
   } by {
-    if @position_of(a) is some(here) and @position_of(b) is some(there) {
-      sight.sight_is_mutual(@grid, @range, here, there)
+    if @characters.get(a) is some(one) and @characters.get(b) is some(other) {
+      sight.sight_is_mutual(@grid, min(one.range, other.range), one.position, other.position)
+    }
+  }
+}
+
+proof fn Dungeon.views_tell_who_sees_whom(self) {
+  claim every a: Id {
+    every b: Id {
+      if @characters.get(a) is some(one) and @characters.get(b) is some(other) {
+        one.sees(other) == @has_in_view(a, b)
+          and one.sees(other) == (@sees_tile_of(a, b) and @sees_tile_of(b, a))
+      }
+    }
+  } by {
+    if @characters.get(a) is some(one) and @characters.get(b) is some(other) {
+      sight.sight_is_mutual(@grid, one.range, one.position, other.position)
+      sight.sight_is_mutual(@grid, other.range, one.position, other.position)
     }
   }
 }

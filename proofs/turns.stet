@@ -190,8 +190,8 @@ proof fn views_are_right(
 // Whether someone sees one of a patch's characters, and wouldn't after it.
 spec fn loses_sight(patch: Patch, characters: Map<Id, Character>, id: Id, other: Id) -> Bool {
   patch.has(other)
-    and characters.get(other) is some(target)
-    and has_sight_of(characters.get(id), target.position)
+    and characters.get(id) is some(viewer)
+    and can_see(viewer, characters.get(other))
     and not would_see(patch, characters, id, other)
 }
 
@@ -209,8 +209,8 @@ proof fn pairs_are_right(from: Dungeon, to: Dungeon, patch: Patch, pairs: [Pair]
 
   claim lists_meetings(pairs, to, from)
 
-  from.views_are_fresh()
-  to.views_are_fresh()
+  from.views_tell_who_sees_whom()
+  to.views_tell_who_sees_whom()
   from.sight_is_mutual()
   to.sight_is_mutual()
 }
