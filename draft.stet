@@ -37,12 +37,16 @@ fn Dungeon.draft(self, actions: [Action]) -> Draft fails Refusal {
 }
 
 fn Draft.record(edit self, dungeon: Dungeon, action: Action) {
+  proved require if action is :set_range(_, range) { Range.of(range) is not none }
+
   match action {
     :add(id, position) => @viewpoints[id] = Viewpoint { position, range: dungeon.range }
     :move(id, position) =>
       @viewpoints[id] = @viewpoint_of(dungeon, id).map(was => Viewpoint { ..was, position })
     :remove(id) => @viewpoints[id] = none
     :set_door(door, is_open) => @doors[door] = is_open
+    :set_range(id, range) =>
+      @viewpoints[id] = @viewpoint_of(dungeon, id).map(was => Viewpoint { ..was, range })
   }
 }
 
@@ -50,11 +54,12 @@ fn Draft.record(edit self, dungeon: Dungeon, action: Action) {
 fn Draft.objection(self, dungeon: Dungeon, action: Action) -> Problem? {
   match action {
     :add(id, _) if @has(dungeon, id) => :id_in_use
-    :move(id, _) | :remove(id) if not @has(dungeon, id) => :unknown_character
+    :move(id, _) | :remove(id) | :set_range(id, _) if not @has(dungeon, id) => :unknown_character
     :add(_, tile) | :move(_, tile) | :set_door(tile, _) if not dungeon.grid.contains(tile) =>
       :off_map
     :add(_, tile) | :move(_, tile) if not @is_open(dungeon, tile) => :blocked
     :set_door(door, false) if @is_open(dungeon, door) and @is_occupied(dungeon, door) => :occupied
+    :set_range(_, range) if Range.of(range) is none => :bad_range
     else => none
   }
 }

@@ -21,6 +21,7 @@ spec fn range_after(start: Int?, usual: Int, actions: [Action], id: Id) -> Int? 
   earlier = range_after(start, usual, actions[..actions.size - 1], id)
   match last {
     :add(who, _) if who == id => usual
+    :set_range(who, range) if who == id and earlier is not none => range
     :remove(who) if who == id => none
     else => earlier
   }
@@ -64,10 +65,12 @@ spec fn Dungeon.objection(self, done: [Action], action: Action) -> Problem? {
 
   match action {
     :add(id, _) if @position_after(done, id) is not none => :id_in_use
-    :move(id, _) | :remove(id) if @position_after(done, id) is none => :unknown_character
+    :move(id, _) | :remove(id) | :set_range(id, _) if @position_after(done, id) is none =>
+      :unknown_character
     :add(_, tile) | :move(_, tile) | :set_door(tile, _) if not @is_on_map(tile) => :off_map
     :add(_, tile) | :move(_, tile) if not is_open_after(@grid, done, tile) => :blocked
     :set_door(door, false) if any id: Id { @position_after(done, id) == door } => :occupied
+    :set_range(_, range) if not (0 <= range < 1 << 31) => :bad_range
     else => none
   }
 }

@@ -4,7 +4,12 @@
 part of sightlines
 
 // Each action follows the rules of the call that has its name.
-pub type Action = add(Id, Tile) | move(Id, Tile) | remove(Id) | set_door(Tile, Bool)
+pub type Action =
+  | add(Id, Tile)
+  | move(Id, Tile)
+  | remove(Id)
+  | set_door(Tile, Bool)
+  | set_range(Id, Int)
 
 // Why a turn was refused, and the place of the action that was at fault, counting from 0.
 pub data Refusal { problem: Problem, place: Int }
@@ -80,11 +85,14 @@ spec fn reports_doors(changes: [DoorChange], was: Dungeon, now: Dungeon) -> Bool
     }
 }
 
-// Whether someone is added or moved, or has light on a door that ends up changed.
+// Whether someone is added or moved, has her range set, or has light on a door that ends up
+// changed.
 spec fn Dungeon.may_need_view(self, actions: [Action], id: Id) -> Bool {
   opaque
 
-  (any action in actions { action is :add(who, _) | :move(who, _) and who == id })
+  (any action in actions {
+    action is :add(who, _) | :move(who, _) | :set_range(who, _) and who == id
+  })
     or (@characters.get(id) is some(viewer) and any door: Tile {
       is_open_after(@grid, actions, door) != @grid.is_open(door)
         and sight.is_exposed(@grid, viewer.position, viewer.range, door)

@@ -154,7 +154,67 @@ test "a witness may have left the door behind or just arrived, but can't have go
   expect played.doors == [opened(2, [1, 4])]
 }
 
+fn hall() -> Dungeon { dungeon_of(".......", [(1, at(0))], range: 2) }
+
+test "a turn with a bad range is refused, but a bad id comes first" {
+  var dungeon = hall()
+  bad = each(-1, 1 << 31, Int.min_value(), Int.max_value())
+  expect dungeon.play([:set_range(1, 5), :set_range(1, bad)]) fails Refusal {
+    problem: :bad_range,
+    place: 1,
+  }
+
+  expect dungeon.play([:remove(1), :set_range(1, bad)]) fails Refusal {
+    problem: :unknown_character,
+    place: 1,
+  }
+
+  expect dungeon == hall() and dungeon.move(1, at(1)) == change(1, gains: [3])
+  expect dungeon.play([:set_range(1, (1 << 31) - 1)])
+    == report(views: [change(1, gains: [4, 5, 6])])
+}
+
+test "she witnesses a door by her own range" {
+  var dungeon = dungeon_of("....#..", [(1, at(0))], range: 2)
+  expect dungeon.set_range(1, 6) == change(1, gains: [3, 4])
+  expect dungeon.play([opening(4)])
+    == report(views: [change(1, gains: [5, 6])], doors: [opened(4, [1])])
+  expect dungeon.play([:set_range(1, 3), closing(4)])
+    == report(views: [change(1, loses: [4, 5, 6])], doors: [closed(4, [1])])
+  expect dungeon.play([opening(4)]) == report(doors: [opened(4, [])])
+}
+
+test "two meet when their ranges grow, and part when they shrink" {
+  var dungeon = hall()
+  _ = dungeon.add(2, at(4))
+  expect dungeon.play([:set_range(2, 4), :set_range(1, 4)])
+    == report(views: [change(1, gains: [3, 4]), change(2, gains: [0, 1])], met: [(1, 2)])
+  expect dungeon.play([:set_range(1, 1), :set_range(2, 1)])
+    == report(views: [change(1, loses: [2, 3, 4]), change(2, loses: [0, 1, 2, 6])], parted: [
+      (1, 2),
+    ])
+}
+
+test "only the range that she ends a turn with counts" {
+  var dungeon = hall()
+  expect dungeon.play([:set_range(1, 5), :set_range(1, 2)]) == report()
+  expect dungeon.play([:set_range(1, 5), :remove(1), :add(1, at(0))]) == report()
+  expect dungeon.play([:add(2, at(6)), :set_range(2, 1)])
+    == report(views: [change(2, gains: [5, 6])])
+}
+
 // **No unfair ambush.**
+test "one long range makes no meeting, and one short range makes a parting" {
+  var dungeon = hall()
+  _ = dungeon.add(2, at(4))
+  expect dungeon.play([:set_range(1, 4)]) == report(views: [change(1, gains: [3, 4])])
+  expect dungeon.play([:set_range(2, 4)])
+    == report(views: [change(2, gains: [0, 1])], met: [(1, 2)])
+  expect dungeon.play([:set_range(1, 3)])
+    == report(views: [change(1, loses: [4])], parted: [(1, 2)])
+  expect dungeon.play([:remove(1)]) == report(views: [change(1, loses: [0, 1, 2, 3])])
+}
+
 test "two meet and part at the shorter of their ranges" {
   var dungeon = dungeon_of(".......", [(1, at(0)), (2, at(6))], range: 2)
   _ = dungeon.set_range(each(1, 2), 4)
@@ -165,7 +225,13 @@ test "two meet and part at the shorter of their ranges" {
 }
 
 // A slow model of a dungeon, whose views come from the ray tracer.
-type World { picture: Picture, range: Int, order: List<Id> = [], positions: Map<Id, Tile> = Map() }
+type World {
+  picture: Picture,
+  range: Int,
+  order: List<Id> = [],
+  positions: Map<Id, Tile> = Map(),
+  ranges: Map<Id, Int> = Map(),
+}
 
 // Makes the single call for an action, and follows it in the model.
 fn World.call(edit self, edit dungeon: Dungeon, action: Action) fails Refusal {
@@ -173,6 +239,7 @@ fn World.call(edit self, edit dungeon: Dungeon, action: Action) fails Refusal {
   match action {
     :add(id, tile) => {
       @positions[id] = tile
+      @ranges[id] = @range
       @order.push(id)
     }
     :move(id, tile) => @positions[id] = tile
@@ -185,13 +252,17 @@ fn World.call(edit self, edit dungeon: Dungeon, action: Action) fails Refusal {
     } else {
       '#'
     }
+    :set_range(id, range) => @ranges[id] = range
   }
 }
 
 const ids: List<Id> = [Int.min_value(), -1, 0, 2, 5, Int.max_value()]
 
 fn World.views(self) -> Map<Id, List<Tile>> {
-  Map.of(ids, id => (id, @positions.get(id).map(eye => plain.view(@picture, eye, @range)) else []))
+  Map.of(
+    ids,
+    id => (id, @positions.get(id).map(eye => plain.view(@picture, eye, @ranges[id])) else []),
+  )
 }
 
 fn World.is_open(self, tile: Tile) -> Bool {
@@ -204,6 +275,7 @@ fn World.pairs(self, views: Map<Id, List<Tile>>) -> List<Pair> {
     pair.first < pair.second
       and @positions.get(pair.second) is some(tile)
       and views[pair.first].has(tile)
+      and views[pair.second].has(@positions[pair.first])
   })
 }
 
@@ -232,10 +304,11 @@ fn expected_report(was: World, now: World) -> TurnReport {
 
 fn random_action(edit rng: random.Rng, spots: [Tile]) -> Action {
   (id, tile) = (ids[rng.below(ids.size)], spots[rng.below(spots.size)])
-  match rng.below(7) {
+  match rng.below(9) {
     0 | 1 => :add(id, tile)
     2 | 3 => :move(id, tile)
     4 => :remove(id)
+    5 | 6 => :set_range(id, rng.below(14) - 1)
     else => :set_door(tile, rng.below(2) == 0)
   }
 }

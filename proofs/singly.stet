@@ -34,5 +34,6 @@ fn call(edit dungeon: Dungeon, action: Action, start: ProofOnly<Dungeon>, done: 
     :move(id, position) => _ = dungeon.move(id, position)
     :remove(id) => _ = dungeon.remove(id)
     :set_door(door, is_open) => _ = dungeon.set_door(door, is_open)
+    :set_range(id, range) => _ = dungeon.set_range(id, range)
   }
 }

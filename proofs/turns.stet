@@ -4,7 +4,7 @@ part of sightlines
 
 spec fn Action.names(self, id: Id) -> Bool {
   match self {
-    :add(who, _) | :move(who, _) | :remove(who) => who == id
+    :add(who, _) | :move(who, _) | :remove(who) | :set_range(who, _) => who == id
     :set_door(_, _) => false
   }
 }
@@ -298,6 +298,8 @@ proof fn looks_only_where_needed(
 
 proof fn stays_only_if_placed(start: Tile?, actions: [Action], id: Id) {
   claim if is_named(id, actions) and position_after(start, actions, id) is not none {
-    any action in actions { action is :add(who, _) | :move(who, _) and who == id }
+    any action in actions {
+      action is :add(who, _) | :move(who, _) | :set_range(who, _) and who == id
+    }
   }
 }
