@@ -1,5 +1,5 @@
-// Times steps, doors and turns through the C++ interface, from a game's size up to far beyond it. It
-// fails if turns are slower than NOTES.md allows.
+// Times steps, doors, ranges and turns through the C++ interface, from a game's size up to far beyond
+// it. It fails if turns are slower than NOTES.md allows.
 #include <algorithm>
 #include <chrono>
 #include <cstdio>
@@ -119,12 +119,24 @@ static void measure_corridor(const char *name, bool is_crossed) {
   std::printf("%-6s %4d x %-4d %5zu tiles in view:          %9.1f us a step\n", name, side, side, seen, step);
 }
 
+// In the middle of an open field, her range swings between the longest and none.
+static void measure_range(const char *name, const Level &level) {
+  Dungeon dungeon = level.dungeon(12);
+  dungeon.add(0, {level.width / 2, level.height / 2});
+  const double both = microseconds_each(10, [&](int) {
+    dungeon.set_range(0, INT32_MAX);
+    dungeon.play({Action::set_range(0, 0)});
+  });
+  std::printf("%-6s %4d x %-4d %9.1f us a change of range\n", name, level.width, level.height, both / 2);
+}
+
 int main() {
   measure("rooms", Level(81, 41, 1), 50, 12, 200'000);
   measure("rooms", Level(1001, 1001, 1), 10'000, 2000, 50'000);
   measure("wood", wooded(opened_up(Level(1001, 1001, 1))), 10'000, 30, 2'000);
   measure("field", opened_up(Level(201, 201, 1)), 200, 30, 10'000);
   measure("field", opened_up(Level(1001, 1001, 1)), 4, 2000, 50);
+  measure_range("field", opened_up(Level(1001, 1001, 1)));
   measure_corridor("hall", false);
   measure_corridor("cross", true);
 

@@ -79,6 +79,7 @@ int main() {
   bool passed = true;
   passed &= is_safe("add", [](Dungeon &dungeon) { dungeon.add(newcomer, {1, 0}); });
   passed &= is_safe("move", [](Dungeon &dungeon) { dungeon.move(hero, {3, 0}); });
+  passed &= is_safe("set_range", [](Dungeon &dungeon) { dungeon.set_range(hero, 0); });
   passed &= is_safe("remove", [](Dungeon &dungeon) { dungeon.remove(goblin); });
   passed &= is_safe("open_door", [](Dungeon &dungeon) { dungeon.open_door({2, 0}); });
   passed &= is_safe("close_door", [](Dungeon &dungeon) { dungeon.close_door({1, 0}); });

@@ -29,7 +29,7 @@ struct ViewChange {
 
 // One thing that happens in a turn. Each follows the rules of the Dungeon call that has its name.
 struct Action {
-  enum class Kind { add, move, remove, open_door, close_door };
+  enum class Kind { add, move, remove, open_door, close_door, set_range };
 
   static Action add(Id id, Tile position) { return {Kind::add, id, position}; }
   static Action move(Id id, Tile position) { return {Kind::move, id, position}; }
@@ -37,10 +37,12 @@ struct Action {
   static Action open_door(Tile door) { return {Kind::open_door, 0, door}; }
   static Action close_door(Tile door) { return {Kind::close_door, 0, door}; }
   static Action set_door(Tile door, bool is_open) { return is_open ? open_door(door) : close_door(door); }
+  static Action set_range(Id id, std::int64_t range) { return {Kind::set_range, id, {}, range}; }
 
   Kind kind;
-  Id character;  // A door has none.
-  Tile tile;     // A removal has none.
+  Id character;            // A door has none.
+  Tile tile;               // A removal or a change of range has none.
+  std::int64_t range = 0;  // Only a change of range has one.
 };
 
 // Two different characters, with the lower id first.
@@ -119,6 +121,8 @@ class Dungeon {
     return take(ok(sightlines_Dungeon_move(handle(), id, &tile)));
   }
 
+  ViewChange set_range(Id id, std::int64_t range) { return take(ok(sightlines_Dungeon_set_range(handle(), id, range))); }
+
   ViewChange remove(Id id) { return take(ok(sightlines_Dungeon_remove(handle(), id))); }
 
   std::vector<ViewChange> open_door(Tile door) { return set_door(door, true); }
@@ -196,6 +200,10 @@ class Dungeon {
       case Action::Kind::close_door:
         result.kind = sightlines_Action_set_door;
         result.set_door = {tile, action.kind == Action::Kind::open_door};
+        return result;
+      case Action::Kind::set_range:
+        result.kind = sightlines_Action_set_range;
+        result.set_range = {action.character, action.range};
         return result;
     }
     throw std::invalid_argument("not one of the kinds of action");

@@ -152,6 +152,29 @@ static void a_refused_turn_says_why_and_where() {
   EXPECT(dungeon.view(hero) == Tiles{{0, 0}, {1, 0}} && dungeon.in_sight_of(hero).empty());
 }
 
+static void a_range_can_be_set_alone_or_in_a_turn() {
+  constexpr Id archer = INT64_MAX;
+  Dungeon dungeon(5, 1, {0, 0, 0, 0, 0}, 2);
+  dungeon.add(archer, {0, 0});
+  dungeon.add(goblin, {4, 0});
+  const ViewChange change = dungeon.set_range(archer, INT32_MAX);
+  EXPECT(change.character == archer && change.entered == Tiles{{3, 0}, {4, 0}} && change.left.empty());
+  EXPECT(!dungeon.sees(archer, goblin) && !dungeon.sees(goblin, archer));
+
+  EXPECT(dungeon.play({Action::set_range(goblin, 4)}).met == Pairs{{goblin, archer}});
+  const TurnReport report = dungeon.play({Action::set_range(archer, 3)});
+  EXPECT(characters_in(report.views) == Ids{archer} && report.views[0].left == Tiles{{4, 0}});
+  EXPECT(report.parted == Pairs{{goblin, archer}});
+
+  // Cut down to 32 bits, the last of these would be a good range.
+  for (std::int64_t bad : {std::int64_t{-1}, std::int64_t{1} << 31, std::int64_t{1} << 32}) {
+    EXPECT(is_refused(Problem::unknown_character, [&] { dungeon.set_range(hero, bad); }));
+    EXPECT(is_refused(Problem::bad_range, [&] { dungeon.set_range(archer, bad); }));
+    EXPECT(is_refused(Problem::bad_range, [&] { dungeon.play({Action::set_range(archer, bad)}); }));
+  }
+  EXPECT(dungeon.view(archer).size() == 4);
+}
+
 // The other tests lean on these operators.
 static void tiles_compare_row_by_row() {
   EXPECT(Tile{1, 2} == Tile{1, 2} && !(Tile{1, 2} != Tile{1, 2}) && !(Tile{1, 2} < Tile{1, 2}));
@@ -252,6 +275,10 @@ static void an_engine_can_follow_turns_by_their_reports(unsigned seed, int range
         singly.remove(id);
         positions.erase(id);
         actions.push_back(Action::remove(id));
+      } else if (level.below(8) == 0) {
+        const int own = level.below(4) == 0 ? INT32_MAX : level.below(16);
+        singly.set_range(id, own);
+        actions.push_back(Action::set_range(id, own));
       } else if (level.below(4) > 0) {
         singly.move(id, positions[id] = level.random_step(positions[id]));
         actions.push_back(Action::move(id, positions[id]));
@@ -274,7 +301,10 @@ static void an_engine_can_follow_turns_by_their_reports(unsigned seed, int range
       EXPECT(Tiles(views[id].begin(), views[id].end()) == (positions.count(id) ? singly.view(id) : Tiles{}));
       if (!positions.count(id)) continue;
       EXPECT(dungeon.in_sight_of(id) == singly.in_sight_of(id));
-      for (Id other : singly.in_sight_of(id)) expected.insert({std::min(id, other), std::max(id, other)});
+      for (Id other : singly.in_sight_of(id)) {
+        EXPECT(views[id].count(positions[other]) && views[other].count(positions[id]));
+        expected.insert({std::min(id, other), std::max(id, other)});
+      }
     }
     EXPECT(in_sight == expected);
   }
@@ -338,6 +368,7 @@ int main() {
   a_refusal_says_why();
   a_turn_reports_all_four_lists();
   a_refused_turn_says_why_and_where();
+  a_range_can_be_set_alone_or_in_a_turn();
   tiles_compare_row_by_row();
   pairs_compare_by_first_id_then_second();
   a_dungeon_can_be_moved();
