@@ -67,6 +67,9 @@ fn pairs_parted_by(patch: Patch, characters: Map<Id, Character>) -> List<Pair> {
       }
     }
 
+    if found.is_empty() { continue }
+
+    later = patched(patch, characters, id)
     for done, at in found {
       invariant every pair: Pair {
         pairs.has(pair)
@@ -80,7 +83,7 @@ fn pairs_parted_by(patch: Patch, characters: Map<Id, Character>) -> List<Pair> {
 
       other = others[at]
       if other != id
-          and not would_see(patch, characters, id, other)
+          and not can_see(later, patched(patch, characters, other))
           and can_see(character, characters.get(other)) {
         pairs.push(Pair.of(id, other))
       }
@@ -107,14 +110,8 @@ fn locate(patch: Patch, characters: Map<Id, Character>) -> (List<Tile>, List<Id>
   (targets.map(((tile, _)) => tile), targets.map(((_, id)) => id))
 }
 
-fn would_see(patch: Patch, characters: Map<Id, Character>, id: Id, other: Id) -> Bool {
-  patched(patch, characters, id) is some(viewer)
-    and patched(patch, characters, other) is some(target)
-    and viewer.sees(target)
-}
-
-fn can_see(viewer: Character, other: read Character?) -> Bool {
-  other is some(target) and viewer.sees(target)
+fn can_see(one: read Character?, other: read Character?) -> Bool {
+  one is some(viewer) and other is some(target) and viewer.sees(target)
 }
 
 // Reports each door with its witnesses. Anyone who saw one had light on it, so she's in the patch.

@@ -187,11 +187,14 @@ proof fn views_are_right(
   now.views_are_fresh()
 }
 
+spec fn would_see(patch: Patch, characters: Map<Id, Character>, id: Id, other: Id) -> Bool {
+  can_see(patched(patch, characters, id), patched(patch, characters, other))
+}
+
 // Whether someone sees one of a patch's characters, and wouldn't after it.
 spec fn loses_sight(patch: Patch, characters: Map<Id, Character>, id: Id, other: Id) -> Bool {
   patch.has(other)
-    and characters.get(id) is some(viewer)
-    and can_see(viewer, characters.get(other))
+    and can_see(characters.get(id), characters.get(other))
     and not would_see(patch, characters, id, other)
 }
 
