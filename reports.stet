@@ -83,7 +83,7 @@ fn pairs_parted_by(patch: Patch, characters: Map<Id, Character>) -> List<Pair> {
 
       other = others[at]
       if other != id
-          and not can_see(later, patched(patch, characters, other))
+          and (later is none or not can_see(later, patched(patch, characters, other)))
           and can_see(character, characters.get(other)) {
         pairs.push(Pair.of(id, other))
       }
