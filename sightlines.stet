@@ -325,7 +325,9 @@ export fn Dungeon.set_door(edit self, door: Tile, is_open: Bool) -> List<ViewCha
     }
   }
 
-  refresh_views(edit @characters, @grid, door)
+  changes = refresh_views(edit @characters, @grid, door)
+  proof changes_are_right(old self, self, changes)
+  changes
 }
 
 // The tiles that a character sees, row by row.

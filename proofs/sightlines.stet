@@ -37,6 +37,15 @@ spec fn lists_changes(
     }
 }
 
+proof fn changes_are_right(was: Dungeon, now: Dungeon, changes: [ViewChange]) {
+  require lists_changes(changes, was.characters, now.characters)
+  require every id: Id { now.characters.has(id) == was.characters.has(id) }
+  claim reports_all(changes, was, now)
+
+  was.views_are_fresh()
+  now.views_are_fresh()
+}
+
 proof fn Dungeon.sight_is_mutual(self) {
   claim every a: Id {
     every b: Id { @has_in_view(a, b) == @has_in_view(b, a) }
