@@ -96,7 +96,10 @@ pub fn Beam.through(self, depth: Depth, first: Int, last: Int) -> Beam {
     (ray.column(depth) < first) == ray.is_below(low.columns, low.rows)
       and (ray.column(depth) <= last) == ray.is_below(high.columns, high.rows)
   } by {
+    // The run's near edge is where its first tile begins.
     sight.column_by_edge(ray, depth, first)
+
+    // Its far edge is where the tile after its last begins.
     sight.column_by_edge(ray, depth, last + 1)
   }
 

@@ -79,11 +79,6 @@ fn Draft.is_open(self, dungeon: Dungeon, tile: Tile) -> Bool {
 fn Draft.is_occupied(self, dungeon: Dungeon, tile: Tile) -> Bool {
   claim result == any id: Id { @position_of(dungeon, id) == tile }
 
-  prove every id, entry in @viewpoints { @position_of(dungeon, id) == entry?.position }
-  prove every id, character in dungeon.characters {
-    @viewpoints.has(id) or @position_of(dungeon, id) == character.position
-  }
-
   @viewpoints.any((_, entry) => entry?.position == tile)
     or dungeon.characters.any(
       (id, character) => character.position == tile and not @viewpoints.has(id)

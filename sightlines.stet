@@ -370,7 +370,6 @@ export fn Dungeon.sees(self, viewer: Id, target: Id) -> Bool fails Problem {
     result == (@sees_tile_of(viewer, target) and @sees_tile_of(target, viewer))
   }
 
-  proof @sight_is_mutual()
   proof @views_tell_who_sees_whom()
   @character(viewer).sees(@character(target))
 }
@@ -465,6 +464,7 @@ fn refresh_views(edit characters: Map<Id, Character>, map: Grid, door: Tile) -> 
     if not character.view.depends_on(door) { continue }
 
     change = character.look(id, map)
+    prove change.leads((old characters)[id].view, character.view)
     if not change.is_empty() { changes.push(change) }
   }
 

@@ -47,6 +47,8 @@ proof fn falls_between_edges(beam: Beam, depth: Int, column: Int) {
     // The beam starts after the tile or ends before it, and so does each of its rays.
     prove every ray: Ray { not (beam.holds(ray) and ray.column(depth) == column) } by {
       sight.slope_and_edge(ray, beam.start.columns, beam.start.rows, depth, column + 1)
+
+      // The same goes for a beam that ends before the tile.
       sight.slope_and_edge(ray, beam.end.columns, beam.end.rows, depth, column)
     }
   }

@@ -53,6 +53,8 @@ proof fn keeps_its_light(
     }
 
     hits_its_aim(depth, column, true)
+
+    // A ray to the tile's center may lean either way.
     hits_its_aim(depth, column, false)
   }
 }

@@ -67,7 +67,6 @@ proof fn Dungeon.views_tell_who_sees_whom(self) {
   } by {
     if @characters.get(a) is some(one) and @characters.get(b) is some(other) {
       sight.sight_is_mutual(@grid, one.range, one.position, other.position)
-      sight.sight_is_mutual(@grid, other.range, one.position, other.position)
     }
   }
 }
