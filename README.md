@@ -1,7 +1,7 @@
 # sightlines
 A library for a C++ dungeon game. It works out what each character can see, by symmetric
 shadowcasting with exact fractions, and reports the tiles that enter or leave each view when someone
-steps or a door moves. It can also play a whole turn, and report who met whom.
+steps, her range changes or a door moves. It can also play a whole turn, and report who met whom.
 
 ## Try it
 This builds the library into out/, and runs a demo that generates a dungeon and plays a few turns. It
@@ -42,7 +42,7 @@ int main() {
 
 | Call | Returns |
 |-|-|
-| `add(id, tile)`, `move(id, tile)`, `remove(id)` | The tiles that `entered` and `left` that character's view |
+| `add(id, tile)`, `move(id, tile)`, `set_range(id, range)`, `remove(id)` | The tiles that `entered` and `left` that character's view |
 | `open_door(tile)`, `close_door(tile)`, `set_door(tile, is_open)` | The same for each character whose view changed |
 | `play(actions)` | A turn's `views`, `met`, `parted` and `doors` |
 | `view(id)`, `sees_tile(id, tile)` | The tiles that she sees, or whether she sees one |
@@ -53,11 +53,25 @@ would leave someone inside a wall or a closed door. Running out of memory either
 throws `std::bad_alloc` and changes nothing. Threads can share a Dungeon only while all of them just
 read it.
 
+## Ranges
+Everyone who's added starts with the dungeon's range, even if that id had another before.
+`set_range(id, range)` gives her one of her own, from 0 to 2^31 - 1, which may be shorter or longer.
+She keeps it through steps, doors and turns, and it doesn't change the order of characters. An unknown
+id is refused before a bad range.
+
+Her tiles go by her own range, and so does whether she's a door's witness. But **two characters see
+each other only if each has the other's tile in view,** so that nobody is ambushed unfairly. The
+shorter of their ranges decides `sees`, `in_sight_of`, `met` and `parted`. An archer may see a far
+goblin's tile and not the goblin, and someone with a range of 0 is seen only from her own tile.
+
+So to learn whether a goblin sees her, ask `sees` or `in_sight_of`. `view` and `sees_tile` tell only
+of tiles, and with different ranges they aren't mutual.
+
 ## Turns
-A turn is a list of actions, which may be empty. `Action::add`, `move`, `remove`, `open_door`,
-`close_door` and `set_door` each follow the rules of the call with that name, on the dungeon as the
-earlier actions left it. If one would be refused, the turn changes nothing and throws `TurnRefused`.
-That's a `Refused` that also has the `place` of the first such action, counting from 0.
+A turn is a list of actions, which may be empty. `Action::add`, `move`, `set_range`, `remove`,
+`open_door`, `close_door` and `set_door` each follow the rules of the call with that name, on the
+dungeon as the earlier actions left it. If one would be refused, the turn changes nothing and throws
+`TurnRefused`. That's a `Refused` that also has the `place` of the first such action, counting from 0.
 
 The report compares only the dungeon before the turn with the dungeon after it. An id that's removed
 and added again is the same character, and someone who's off the map neither sees nor is seen.
@@ -87,7 +101,7 @@ turn checks each pair in sight that it may have changed: 5,000 who step together
 While it runs, a turn holds both the old and the new version of each view that it works out.
 
 ## How sight works
-- The range is a circle: dx² + dy² ≤ range².
+- Her range is a circle: dx² + dy² ≤ range².
 - A blocking tile acts as the diamond inside it, whose points are the middles of its sides. Only that
   diamond stops a line. Characters don't block sight.
 - An open tile is seen if a straight line from the center of her tile reaches its center, and a
@@ -97,8 +111,8 @@ While it runs, a turn holds both the old and the new version of each view that i
 - A line may graze walls on one side, but not on both.
 - Her *light* falls on each tile within range whose diamond a line gets into. That includes some open
   tiles that she doesn't see, because no line reaches their centers.
-- A step recomputes only that character's view. A door recomputes only the views whose light falls on
-  it.
+- A step or a change of range recomputes only that character's view. A door recomputes only the views
+  whose light falls on it.
 
 With 50 characters in rooms and a range of 12, a step takes about 5 µs and a door about 10 µs.
 
@@ -110,13 +124,18 @@ diagonal corridors and rows of pillars are as costly as a crossing. A short rang
 small.
 
 A door costs about one step for each view that it recomputes. Finding those takes under 0.1 ms among
-10,000 characters, however much they see. hosts/cpp/bench.cpp times steps, doors and turns.
+10,000 characters, however much they see. hosts/cpp/bench.cpp times steps, doors, ranges and
+turns.
 
 ## What's proved
 For every map, range and series of calls:
-- If one character sees another, that one sees her.
-- After every step, door and turn, each view holds exactly the tiles that are visible on the map as it is
-  now, by the rule of straight lines in sight.stet. So it's what a fresh calculation would give.
+- If one character sees another, that one sees her, whatever their ranges. They see each other just
+  when each has the other's tile in view.
+- She has the dungeon's range when she's added, and then the last one that was set for her. Nothing
+  else changes it.
+- After every step, door, change of range and turn, each view holds exactly the tiles that are visible
+  within her range on the map as it is now, by the rule of straight lines in sight.stet. So it's what a
+  fresh calculation would give.
 - In an empty rectangular room, she sees all of its walls, corners and floor that are within range.
   An open doorway isn't a wall, and she may miss it at a glancing angle.
 - From inside a rectangular room whose walls and corners all block, she sees nothing beyond them.
@@ -128,15 +147,15 @@ For every map, range and series of calls:
 - A valid call is never refused, and a refused one gives the right reason and changes nothing.
 - A turn happens whole or not at all. It's refused just when single calls would be, with the first
   one's reason and place, and then changes nothing. Otherwise it leaves the same map, and the same
-  characters in the same places and order, as those calls would.
+  characters with the same places, ranges and order, as those calls would.
 - A turn's four lists hold just what "Turns" says, in that order. So no meeting or parting is missed,
   invented or told twice, and a list of who sees whom that was right before a turn is right once its
   report is applied.
 - No call can overflow or index out of range.
-- A door recomputes only the views whose light falls on it, and a step at most one. Asking what
-  someone sees recomputes none.
-- A turn works out each view at most once, and only for someone who was added or moved, or whose light
-  fell on a door that ends up changed.
+- A door recomputes only the views whose light falls on it, and a step or a change of range at most
+  one. Asking what someone sees recomputes none.
+- A turn works out each view at most once, and only for someone who was added or moved, whose range was
+  set, or whose light fell on a door that ends up changed.
 - Working out a view stops at the range, or as soon as walls have blocked all its light. Its rectangle
   is the smallest that holds its light.
 
