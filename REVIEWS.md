@@ -29,3 +29,45 @@ The owner has since chosen to keep all three as they are.
 ### A note from the prover
 `stet prove --list-claims -v` calls the claims of `move` and `set_door` weak, as if a body that did
 nothing would meet them. Such bodies were tried, and `stet prove` finds the claims false for each.
+
+## 2027-01-06: review after turns and ranges
+No bug was found. What was tried, through the C++ wrapper:
+- 10,000 random games, with 187,000 turns, 80,000 single calls and 33,000 refusals, under sanitizers.
+  They mixed ranges from 0 to 2^31 - 1, extreme ids and tiles, shared tiles and actions that cancel
+  out. Every view, report, order and refusal matched a model written from the README's words.
+- Turns of 500,000 adds or removals with patterned ids, a turn that opens 239,000 walls, a side of
+  2^29, and the longest range on a field of 8001 by 8001.
+- 300 turns of 6,000 actions, and 30,000 short-lived threads. Memory stayed level.
+- Failing each of the library's own allocations in a change of range and a turn. Each ended the
+  process, as the README allows.
+- The README's commands and example, and times against the build from before ranges.
+- Seven slips planted in the code. The prover refused six, including a `set_range` that does nothing,
+  though it calls that function's claims weak too. The seventh is under "What's called proved".
+
+### Gaps for the owner to decide
+1. **Blindness hides her, and keen eyes spot nobody sooner.** This is the open question in NOTES.md.
+   - On `.......` with a range of 8, put 1 at (0, 0) and 2 at (1, 0). A turn that sets 1's range to 0
+     reports that they've parted, and `sees(2, 1)` is false. So a blinding spell, or a torch that goes
+     out, hides her from the goblin beside her.
+   - With a range of 2, put 1 at (0, 0) and 2 at (4, 0). Set 1's range to 6: she sees (4, 0), but
+     `sees(1, 2)` is false and they haven't met. The ticket says that her sight goes by her own range,
+     and SPEC.md says that sight is mutual.
+2. **`in_sight_of` is about 12% slower than before ranges,** in a game that never sets one. The ticket
+   asks for "today's speed". Among 10,000 characters the median went from 47 to 52 µs, and the new
+   build was the slower in all of 12 pairs of runs. Steps, doors and turns were within noise.
+3. **A long range needs far more memory for a moment than its view keeps.** It's about 32 bytes for
+   each tile that enters, where the view keeps 1, and a turn needs that for everyone at once. On an open
+   field of 1001 by 1001, one turn that gave 200 archers the longest range took 8 s and peaked at
+   6.3 GB, though their views then held 0.2 GB. Running out ends the game.
+4. **A single call's meetings and partings are never reported.** Blind her by `set_range` beside a
+   goblin, and the next turn's `parted` is empty. An engine that mixes the two kinds of call gets a
+   wrong list of who sees whom, with no error. The README warns of it.
+5. **Crowds and mass changes to the map can stall a turn,** as the README warns. 10,000 who step
+   together on one tile take 4 s, against 0.1 s as single calls. Setting their ranges to what they
+   already are takes as long. Closing 100,000 tiles that none of 10,000 characters sees takes 1.8 s.
+
+### What's called proved
+The README said that working out a view is proved to stop as soon as walls have blocked all its light.
+The code does stop, but the claim only says that no further row is lit. With `continue` for the `break`
+in `Sweep.run`, every proof and every test in Stet still passed. A step in a sealed cell, with the
+longest range on a map a million tiles wide, then took 2 ms and not 0.7 µs.
