@@ -128,47 +128,55 @@ A door costs about one step for each view that it recomputes. Finding those take
 turns.
 
 ## What's proved
-For every map, range and series of calls:
+These hold for every map, range and series of calls. None is left to a check at run time.
+
+**Sight**
 - If one character sees another, that one sees her, whatever their ranges. They see each other just
   when each has the other's tile in view.
+- No view is ever stale. After every call, it holds exactly the tiles that are visible within her
+  range, on the map as it is now.
 - She has the dungeon's range when she's added, and then the last one that was set for her. Nothing
   else changes it.
-- After every step, door, change of range and turn, each view holds exactly the tiles that are visible
-  within her range on the map as it is now, by the rule of straight lines in sight.stet. So it's what a
-  fresh calculation would give.
 - In an empty rectangular room, she sees all of its walls, corners and floor that are within range.
   An open doorway isn't a wall, and she may miss it at a glancing angle.
 - From inside a rectangular room whose walls and corners all block, she sees nothing beyond them.
+
+**Reports**
 - A report holds exactly the tiles that entered and left. A door or a turn gives one for each view
   that changed, and for no other.
 - Every list of tiles goes row by row, with no tile twice.
 - A door's reports and `in_sight_of` name each character at most once. They go in the order that the
   characters were added, except that a removal moves the last one into the gap.
-- A valid call is never refused, and a refused one gives the right reason and changes nothing.
-- A turn happens whole or not at all. It's refused just when single calls would be, with the first
-  one's reason and place, and then changes nothing. Otherwise it leaves the same map, and the same
-  characters with the same places, ranges and order, as those calls would.
-- A turn's four lists hold just what "Turns" says, in that order. So no meeting or parting is missed,
-  invented or told twice, and a list of who sees whom that was right before a turn is right once its
-  report is applied.
+- A turn's four lists hold just what "Turns" says, in that order. So an engine that plays only turns
+  is told of every meeting and parting once, and of none that didn't happen.
+
+**Refusals**
+- A valid call is never refused. A refused one gives the right reason and changes nothing.
+- A turn happens whole or not at all. If one of its actions would be refused as a single call, the
+  turn gives the first such action's reason and place, and changes nothing. Otherwise it leaves the
+  dungeon just as those single calls would.
 - No call can overflow or index out of range.
-- A door recomputes only the views whose light falls on it, and a step or a change of range at most
-  one. Asking what someone sees recomputes none.
-- A turn works out each view at most once, and only for someone who was added or moved, whose range was
-  set, or whose light fell on a door that ends up changed.
-- Working out a view stops at the range, or as soon as walls have blocked all its light. Its rectangle
-  is the smallest that holds its light.
 
-Where the proofs stop:
-- They take the rule in sight.stet as given. That it means what "How sight works" says of diamonds,
-  cracks and grazing is only tested, on examples and against a separate ray tracer.
-- They don't limit time or memory. The figures above were measured, and no test holds the library to
-  them. It's only tested that a view doesn't visit the same tile over and over, that a door with no
-  light on it is quick however far the characters see, and that among those 10,000 characters a turn
-  of one step takes under 0.5 ms, and one in which all step at most three times as long as single
-  calls.
-- All of the C++ is only tested, including the wrapper sightlines.hpp and its use from threads. Those
-  tests play long games on the built library, with sanitizers that catch a leak in the wrapper, and
-  make the wrapper's allocations fail.
+**Work**
+- A step or a change of range recomputes at most one view, and a door only those whose light falls on
+  it. Asking what someone sees recomputes none.
+- A turn recomputes each view at most once, and only for someone who was added or moved, whose range
+  was set, or whose light fell on a door that ends up changed.
+- A view is stored in the smallest rectangle that holds its light.
 
-None of these rules is left to a check at run time.
+### Where the proofs stop
+- **What "visible" means.** The proofs use the rule of straight lines in sight.stet. That it matches
+  what "How sight works" says of diamonds, cracks and grazing is only tested, on examples and against
+  a separate ray tracer.
+- **Time.** Working out a view should stop at her range, or as soon as walls have blocked all its
+  light. It's proved to light no row of tiles past that point, but not that it then ends at once. The
+  times above were measured, and tests check only these limits:
+  - A view doesn't visit the same tile over and over.
+  - A door with no light on it is quick, however far the characters see.
+  - Among the 10,000 characters in "Turns", a turn of one step takes under 0.5 ms, and one in which
+    all step takes at most three times as long as single calls.
+- **Memory.** Nothing limits it, and running out can end the game. A call briefly needs about 32 bytes
+  for each tile that it reports, so long ranges on open ground can take gigabytes.
+- **The C++.** All of it is only tested, including the wrapper sightlines.hpp and its use from threads.
+  The tests play long games on the built library, check the wrapper for leaks, and make its
+  allocations fail.
