@@ -71,3 +71,75 @@ The README said that working out a view is proved to stop as soon as walls have 
 The code does stop, but the claim only says that no further row is lit. With `continue` for the `break`
 in `Sweep.run`, every proof and every test in Stet still passed. A step in a sealed cell, with the
 longest range on a map a million tiles wide, then took 2 ms and not 0.7 µs.
+
+## 2027-01-06: review of how an engine hosts the library
+One bug was found. What was tried, through the C++ wrapper and the README's release build:
+- One Dungeon used from a program and a shared library, from a plugin, and after reloading the plugin.
+- A Dungeon made before `main`, one used after a fork, a large turn on a fiber with 16 KB of stack, and
+  5,000 fresh processes in which three threads raced to make the first call.
+- The demo as C++20 and C++23, and with static linking, link-time optimization and other flags.
+- 35,000 views on maps of up to 150 by 150. Each matched the usual recursive algorithm for symmetric
+  shadowcasting, written separately, and none got out of a sealed region, whatever its shape.
+- Every place in empty round, octagonal and diamond-shaped rooms of up to 25 tiles across.
+- Turns of 262,000 doors in regular patterns, of one door moved 200,000 times, and of a whole level,
+  and turns after 3 million characters had come and gone.
+
+### Bug, not yet fixed
+1. **With nine or more characters, a Dungeon gives wrong answers in any module but the one that filled
+   it.** That's so for an engine whose game code is in a shared library. Each of the two links
+   out/libsightlines.a, as the README says, and neither will link without it.
+
+   ```cpp
+   // game.cpp
+   #include "sightlines.hpp"
+   using namespace sightlines;
+   TurnReport open(Dungeon &d) { return d.play({Action::open_door({2, 0})}); }
+   ```
+   ```cpp
+   // engine.cpp
+   #include <iostream>
+   #include "sightlines.hpp"
+   using namespace sightlines;
+   TurnReport open(Dungeon &d);
+   int main() {
+     Dungeon d(5, 1, {0, 0, 1, 0, 0}, 8);
+     for (Id id = 1; id <= 9; id++) d.add(id, {id == 1 ? 0 : 4, 0});
+     const TurnReport r = open(d);
+     std::cout << r.views.size() << ' ' << r.met.size() << ' ' << d.sees(1, 2) << '\n';
+   }
+   ```
+   ```sh
+   flags="-std=c++17 -O2 -Iout -Ihosts/cpp -pthread"
+   c++ $flags -fPIC -shared game.cpp out/libsightlines.a -o libgame.so
+   c++ $flags engine.cpp out/libsightlines.a ./libgame.so -o engine && ./engine
+   ```
+
+   **The right answer** is `9 8 1`: the door opens, nine views change, and 1 meets the eight beyond it.
+   The same two files print that when they're linked into one program. Only one thread is used, and
+   neither the README nor the wrapper says that a Dungeon has to stay in one module.
+
+   **It printed** `18 36 0`, in all of 300 runs, with no error. Each view is reported twice, with tiles
+   entering that were already in it, and 28 meetings are invented. The Dungeon is then wrong for the
+   engine too: 1 doesn't see 2 through the open door, and `in_sight_of(2)` lists 3 to 9 twice each. That
+   breaks rules 2, 5, 7 and 8 of NOTES.md. Also seen:
+   - With eight characters the turn is right, so a small trial won't show it.
+   - In the shared library, `sees(1, 2)` is refused as an unknown character. In a build with
+     `-O0 -fvisibility-inlines-hidden`, `add(1, …)` is accepted though 1 is there. Which calls go wrong
+     depends on the compiler's flags, but the turn did with each set that was tried.
+   - A plugin that fills its own Dungeon, and is then unloaded and loaded again, knows none of its
+     characters. That's so with 9 or 1,000 of them, and not with 8.
+   - The example prints `9 8 1` if both modules link one library that was built with `--shared`, which
+     the README doesn't mention. Reloading wasn't tried that way.
+
+### Gaps for the owner to decide
+1. **A room that isn't a rectangle can have gaps in its walls.** SPEC.md and rule 3 of NOTES.md promise
+   none in any empty room, and the README proves it only for rectangles. On a map of 15 by 15, open the
+   tiles where (x - 7)² + (y - 7)² ≤ 42. From (5, 1) she misses the walls at (3, 1), (11, 1) and (2, 2),
+   though she sees the floor beside each. She misses such a wall from 28 of the room's 137 places.
+   Octagons and diamonds lose only walls that touch the floor at a corner. Other walls are in the way
+   each time, so rule 4 hides what rule 3 would show.
+2. **Laying out a level and filling it in the same turn can take over a minute.** The README warns that
+   each door passes over all of the characters, and the last review saw 1.8 s from that. On a solid map
+   of 1001 by 1001 with a range of 12, one turn that opened the 758,520 floor tiles of `Level(1001, 1001, 1)`
+   and added 10,000 characters took 31 to 82 s. The same actions took 0.4 s as two turns, tiles first,
+   and 0.1 s as single calls. With 50 characters, the one turn took 0.6 s.
