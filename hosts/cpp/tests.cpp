@@ -2,43 +2,14 @@
 #include <algorithm>
 #include <chrono>
 #include <cstdio>
-#include <cstdlib>
 #include <map>
 #include <set>
 #include <string>
 #include <thread>
 #include <utility>
 
+#include "expect.hpp"
 #include "level.hpp"
-
-using namespace sightlines;
-using Tiles = std::vector<Tile>;
-using Ids = std::vector<Id>;
-using Pairs = std::vector<Pair>;
-
-#define EXPECT(...) expect((__VA_ARGS__), #__VA_ARGS__, __LINE__)
-
-static void expect(bool is_true, const char *text, int line) {
-  if (is_true) return;
-  std::fprintf(stderr, "tests.cpp:%d: failed: %s\n", line, text);
-  std::exit(1);
-}
-
-template <typename Call>
-static bool is_refused(Problem problem, Call call) {
-  try {
-    call();
-  } catch (const Refused &refused) {
-    return refused.problem == problem;
-  }
-  return false;
-}
-
-static Ids characters_in(const std::vector<ViewChange> &changes) {
-  Ids ids;
-  for (const ViewChange &change : changes) ids.push_back(change.character);
-  return ids;
-}
 
 constexpr Id hero = 1, goblin = 2;
 
