@@ -27,6 +27,9 @@
    keeps its list of who sees whom from their reports alone, always has the right list.
 9. **A turn happens whole or not at all.** A refused one changes nothing, and any other leaves the
    dungeon just as its actions would, one call at a time.
+10. **No module gets a wrong answer.** A dungeon never gives one because of which module calls it, or
+    because that module was reloaded. Where the linking can't give the right one, the call stops the
+    game with a plain message, before it reads or changes the dungeon.
 
 ## Other rules
 - Any tile can be a door. Opening one that's open, or closing one that's closed, reports nothing.

@@ -15,7 +15,8 @@ out/demo 1 12
 ```
 
 ## Use it
-Compile with `-Iout -Ihosts/cpp`, and link out/libsightlines.a.
+For a single program, compile with `-Iout -Ihosts/cpp`, and link out/libsightlines.a. If any of your game
+is in a shared library or a plugin, follow "Several modules" instead.
 
 ```cpp
 #include <iostream>
@@ -52,6 +53,28 @@ A call throws `sightlines::Refused`, and changes nothing, if it has a bad size, 
 would leave someone inside a wall or a closed door. Running out of memory either ends the process, or
 throws `std::bad_alloc` and changes nothing. Threads can share a Dungeon only while all of them just
 read it.
+
+## Several modules
+**A Dungeon only works with the copy of the library that made it.** Each module that links
+libsightlines.a has its own copy, and a plugin gets a new one whenever it's reloaded. So build the
+shared library, and link it to every module that includes sightlines.hpp, in place of the archive:
+
+```sh
+stet release sightlines.stet --lib c --shared -o out/shared
+c++ -std=c++17 -O2 -Iout/shared -Ihosts/cpp -fPIC -shared game.cpp \
+  -Lout/shared -lsightlines -Wl,-rpath,"$PWD/out/shared" -pthread -o libgame.so
+c++ -std=c++17 -O2 -Iout/shared -Ihosts/cpp engine.cpp ./libgame.so \
+  -Lout/shared -lsightlines -Wl,-rpath,"$PWD/out/shared" -pthread -ldl -o engine
+```
+
+A plugin is built as libgame.so is, and left out of the engine's command. Ship libsightlines.so with the
+game, and set the rpath to where it will be. It stays loaded even when a plugin is unloaded, so any
+module can use any Dungeon, before or after a reload, and gets the answers that one program would.
+
+If a call would reach another copy, it prints "this Dungeon was made by another copy of the library"
+and aborts, before it reads or changes the dungeon. That can happen if any of several modules links
+the archive, or if `dlmopen` loads a second libsightlines.so. The check is in sightlines.hpp, so it
+doesn't cover code that calls the generated C header directly.
 
 ## Ranges
 Everyone who's added starts with the dungeon's range, even if that id had another before.
@@ -179,4 +202,5 @@ These hold for every map, range and series of calls. None is left to a check at 
   for each tile that it reports, so long ranges on open ground can take gigabytes.
 - **The C++.** All of it is only tested, including the wrapper sightlines.hpp and its use from threads.
   The tests play long games on the built library, check the wrapper for leaks, and make its
-  allocations fail.
+  allocations fail. They also share dungeons among an engine, a shared library and a plugin that's
+  reloaded, with one copy of the library and with several, on Linux.

@@ -3,11 +3,17 @@
 #pragma once
 
 #include <cstdint>
+#include <cstdio>
+#include <cstdlib>
 #include <memory>
 #include <stdexcept>
 #include <vector>
 
 #include "sightlines.h"
+
+// The random words that a copy of the library hashes ids with. Each copy draws its own, each time that
+// it's loaded. This is part of Stet's runtime, and sightlines.h names it but doesn't declare it.
+extern "C" [[gnu::visibility("default")]] const std::uint64_t *sightlines_stet_seed();
 
 namespace sightlines {
 
@@ -102,14 +108,24 @@ struct TurnRefused : Refused {
   std::size_t place;
 };
 
+// It's static, as the C header's functions are, so that it reaches the same copy of the library as they do.
+static inline std::uint64_t this_copys_seed() {
+  static const std::uint64_t seed = *sightlines_stet_seed();
+  return seed;
+}
+
 // Several threads may call the const methods at once, but nothing else may use a Dungeon during any
 // other call. One that has been moved from can only be assigned to or destroyed.
+//
+// Modules that share a Dungeon have to link libsightlines.so. A call ends the process if it would go to
+// another copy of the library than the one that made the Dungeon.
 class Dungeon {
  public:
   // `blocking` has a byte for each tile, row by row, which is 0 if the tile is open.
   Dungeon(std::int64_t width, std::int64_t height, const std::vector<std::uint8_t> &blocking, std::int64_t range)
       : handle_(new sightlines_Dungeon(
-            ok(sightlines_Dungeon_new(width, height, {blocking.data(), blocking.size()}, range)))) {}
+            ok(sightlines_Dungeon_new(width, height, {blocking.data(), blocking.size()}, range)))),
+        seed_(this_copys_seed()) {}
 
   ViewChange add(Id id, Tile position) {
     const sightlines_Tile tile{position.x, position.y};
@@ -258,10 +274,25 @@ class Dungeon {
             copy_each<DoorChange>(report.doors)};
   }
 
-  sightlines_Dungeon *handle() const { return static_cast<sightlines_Dungeon *>(handle_.get()); }
+  // A copy with another seed wouldn't find the characters. The linker may take each method from a different
+  // module, so this is always inlined, to test the very copy that its caller goes on to use.
+  [[gnu::always_inline]] sightlines_Dungeon *handle() const {
+    if (this_copys_seed() != seed_) stop_at_another_copy();
+    return static_cast<sightlines_Dungeon *>(handle_.get());
+  }
+
+  [[noreturn, gnu::cold]] static void stop_at_another_copy() {
+    std::fputs(
+        "sightlines: this Dungeon was made by another copy of the library. To use it in several modules, or "
+        "after a reload, link each of them to the same libsightlines.so and not to libsightlines.a.\n",
+        stderr);
+    std::fflush(stderr);
+    std::abort();
+  }
 
   // The C types have hidden visibility, and GCC would warn of any class that held one.
   std::unique_ptr<void, Drop> handle_;
+  std::uint64_t seed_;
 };
 
 }  // namespace sightlines
