@@ -154,6 +154,24 @@ test "a witness may have left the door behind or just arrived, but can't have go
   expect played.doors == [opened(2, [1, 4])]
 }
 
+test "one turn lays out a level and fills it" {
+  var dungeon = dungeon_of("#######", [], range: 2)
+  expect dungeon.play(List.filled_by(7, x => opening(x)) + [:add(2, at(3)), :add(1, at(1))])
+    == report(
+      views: [change(2, gains: [1, 2, 3, 4, 5]), change(1, gains: [0, 1, 2, 3])],
+      met: [(1, 2)],
+      doors: [
+        opened(0, [1]),
+        opened(1, [2, 1]),
+        opened(2, [2, 1]),
+        opened(3, [2, 1]),
+        opened(4, [2]),
+        opened(5, [2]),
+        opened(6, []),
+      ],
+    )
+}
+
 fn hall() -> Dungeon { dungeon_of(".......", [(1, at(0))], range: 2) }
 
 test "a turn with a bad range is refused, but a bad id comes first" {

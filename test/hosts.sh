@@ -21,6 +21,9 @@ $out/memory_tests
 compile demo -O1
 $out/demo | diff hosts/cpp/demo.expected -
 
+compile speed_tests -O2
+$out/speed_tests
+
 # This runs the largest maps and ranges, and checks the speed of turns.
 compile bench -O2
 $out/bench

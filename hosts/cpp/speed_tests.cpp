@@ -1,0 +1,95 @@
+// Tests that a call's time grows only with the work that it has to do.
+#include <algorithm>
+#include <chrono>
+#include <map>
+
+#include "expect.hpp"
+#include "level.hpp"
+
+using Actions = std::vector<Action>;
+
+constexpr Id crowd = 10'000;
+
+// Keeps the best of several times, so that a busy machine doesn't count.
+struct Best {
+  double seconds = 1e18;
+
+  template <typename Call>
+  void time(Call call) {
+    const auto start = std::chrono::steady_clock::now();
+    call();
+    seconds = std::min(seconds, std::chrono::duration<double>(std::chrono::steady_clock::now() - start).count());
+  }
+};
+
+static Actions operator+(Actions first, const Actions &second) {
+  first.insert(first.end(), second.begin(), second.end());
+  return first;
+}
+
+static void one_turn_lays_out_a_level_and_fills_it() {
+  Level level(1001, 1001, 1);
+  Actions layout, arrivals;
+  for (int y = 0; y < level.height; y++) {
+    for (int x = 0; x < level.width; x++) {
+      if (level.is_open({x, y})) layout.push_back(Action::open_door({x, y}));
+    }
+  }
+  for (Id id = 0; id < crowd; id++) arrivals.push_back(Action::add(id, level.random_floor()));
+  const Actions both = layout + arrivals;
+
+  const std::vector<std::uint8_t> solid(1001 * 1001, 1);
+  Best one_turn, two_turns;
+  TurnReport report;
+  for (int round = 0; round < 5; round++) {
+    Dungeon one(1001, 1001, solid, 12), two(1001, 1001, solid, 12);
+    two_turns.time([&] { two.play(layout), two.play(arrivals); });
+    report = {};
+    one_turn.time([&] { report = one.play(both); });
+  }
+
+  Dungeon singly = level.dungeon(12);
+  std::map<Tile, Ids> seen_by;
+  for (const Action &arrival : arrivals) {
+    for (Tile tile : singly.add(arrival.character, arrival.tile).entered) seen_by[tile].push_back(arrival.character);
+  }
+  EXPECT(report.doors.size() == 758'520 && report.views.size() == crowd);
+  for (const DoorChange &door : report.doors) EXPECT(door.is_open && door.witnesses == seen_by[door.tile]);
+
+  std::printf("A level and its characters: %.2f s as one turn, %.2f s as two\n", one_turn.seconds, two_turns.seconds);
+  EXPECT(one_turn.seconds <= 3 * two_turns.seconds);
+}
+
+static void closing_tiles_that_nobody_sees_is_quick() {
+  std::vector<std::uint8_t> blocking(1001 * 1001);
+  std::fill_n(blocking.begin() + 800 * 1001, 1001, 1);
+  Dungeon dungeon(1001, 1001, blocking, 12);
+  std::mt19937 random(1);
+  for (Id id = 0; id < crowd; id++) dungeon.add(id, {int(random() % 1001), int(random() % 780)});
+
+  Actions closing, opening;
+  for (int y = 900; y < 1000; y++) {
+    for (int x = 0; x < 1000; x++) {
+      closing.push_back(Action::close_door({x, y}));
+      opening.push_back(Action::open_door({x, y}));
+    }
+  }
+
+  Best turn;
+  for (int round = 0; round < 5; round++) {
+    TurnReport report;
+    turn.time([&] { report = dungeon.play(closing); });
+    EXPECT(report.doors.size() == 100'000 && report.views.empty() && report.met.empty() && report.parted.empty());
+    for (const DoorChange &door : report.doors) EXPECT(!door.is_open && door.witnesses.empty());
+    dungeon.play(opening);
+  }
+
+  std::printf("Closing 100,000 unseen tiles: %.3f s\n", turn.seconds);
+  EXPECT(turn.seconds < 0.3);
+}
+
+int main() {
+  closing_tiles_that_nobody_sees_is_quick();
+  one_turn_lays_out_a_level_and_fills_it();
+  std::puts("The speed tests passed.");
+}
