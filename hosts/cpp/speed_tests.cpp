@@ -88,7 +88,70 @@ static void closing_tiles_that_nobody_sees_is_quick() {
   EXPECT(turn.seconds < 0.3);
 }
 
+// For the next test, the characters live on the even rows of 300 by 200 tiles, in a corner of the map.
+constexpr int side = 600, doors_each = 3;
+constexpr Tile gate{side - 1, side - 1};
+
+static Tile home_of(Id id) { return {id % 100 * 3, id / 100 * 2}; }
+
+enum Doors { among_them, beside_them, below_them, just_the_gate };
+enum Deed { stay, arrive, leave, squint, visit_the_gate };
+
+static Tile door_at(Doors doors, int at) {
+  if (doors == among_them) return {at % 300, at / 300 * 2 + 1};
+  if (doors == beside_them) return {400 + at % 150, at / 150};
+  return doors == below_them ? Tile{at % 300, 400 + at / 300} : gate;
+}
+
+static Actions actions_of(Deed deed, Id id) {
+  if (deed == arrive) return {Action::add(id, home_of(id))};
+  if (deed == leave) return {Action::remove(id)};
+  if (deed == squint) return {Action::set_range(id, 1)};
+  return deed == visit_the_gate ? Actions{Action::move(id, gate), Action::move(id, home_of(id))} : Actions{};
+}
+
+// A turn should cost about what its doors do with nobody there, plus what its characters do with no
+// doors. Any work for each pair of a door and a character would take many times that.
+static void doors_and_characters_add_up(Doors doors, bool is_opening, Deed deed, int batch) {
+  std::vector<std::uint8_t> blocking(side * side);
+  Actions just_doors, arrivals, mixed;
+  for (Id first = 0; first < crowd; first += batch) {
+    for (Id id = first; id < first + batch; id++) {
+      arrivals.push_back(Action::add(id, home_of(id)));
+      mixed = std::move(mixed) + actions_of(deed, id);
+    }
+    for (int at = first * doors_each; at < (first + batch) * doors_each; at++) {
+      const Tile door = door_at(doors, at);
+      blocking[door.y * side + door.x] = is_opening && door != gate;
+      const Actions swing = door == gate ? Actions{Action::close_door(gate), Action::open_door(gate)}
+                                         : Actions{Action::set_door(door, is_opening)};
+      just_doors = std::move(just_doors) + swing;
+      mixed = std::move(mixed) + swing;
+    }
+  }
+
+  Best apart, together;
+  for (int round = 0; round < 5; round++) {
+    Dungeon empty(side, side, blocking, 2), still(side, side, blocking, 2), busy(side, side, blocking, 2);
+    if (deed != arrive) busy.play(arrivals);
+    apart.time([&] { empty.play(just_doors), still.play(arrivals); });
+    together.time([&] { busy.play(mixed); });
+    if (together.seconds <= 4 * apart.seconds) return;
+  }
+
+  std::fprintf(stderr, "Doors %d, opening %d, deed %d, in batches of %d: %.3f s together and %.3f s apart\n", doors,
+               is_opening, deed, batch, together.seconds, apart.seconds);
+  std::exit(1);
+}
+
 int main() {
+  for (Doors doors : {among_them, beside_them, below_them, just_the_gate}) {
+    for (Deed deed : {stay, arrive, leave, squint, visit_the_gate}) {
+      for (bool is_opening : {false, true}) {
+        for (int batch : {1, int{crowd}}) doors_and_characters_add_up(doors, is_opening, deed, batch);
+      }
+    }
+  }
   closing_tiles_that_nobody_sees_is_quick();
   one_turn_lays_out_a_level_and_fills_it();
   std::puts("The speed tests passed.");
