@@ -121,6 +121,7 @@ fn door_changes(
   map: Grid,
   doors: [Tile],
 ) -> List<DoorChange> {
+  proved require never_goes_back(doors)
   claim lists_witnesses(result, characters, undo, map, doors, characters.keys())
 
   var changes = doors.map(tile => DoorChange { tile, is_open: map.is_open(tile), witnesses: [] })
@@ -135,14 +136,37 @@ fn door_changes(
     )
 
     earlier = undo.get(id) else continue
-    for edit change in changes {
-      if has_sight_of(earlier, change.tile) or character.view.has(change.tile) {
-        change.witnesses.push(id)
-      }
-    }
+    add_witness(edit changes, doors_witnessed(earlier, character, doors), id)
   }
 
   changes
+}
+
+// The indexes of the doors that she saw before or sees now, once each.
+fn doors_witnessed(earlier: read Character?, now: Character, doors: [Tile]) -> List<Size> {
+  proved require never_goes_back(doors)
+  claim every at: Size {
+    result.has(at)
+      == (at < doors.size and (has_sight_of(earlier, doors[at]) or now.view.has(doors[at])))
+  }
+
+  claim result.all_distinct(at => at)
+
+  seen = now.view.find_in(doors)
+  was = earlier else return seen
+  seen + was.view.find_in(doors).filter(at => not now.view.has(doors[at]))
+}
+
+fn add_witness(edit changes: [DoorChange], places: [Size], id: Id) {
+  proved require places.all_distinct(at => at) and every at in places { at < changes.size }
+  claim every at, change in changes {
+    was = (old changes)[at]
+    change.tile == was.tile
+      and change.is_open == was.is_open
+      and change.witnesses == if places.has(at) { was.witnesses + [id] } else { was.witnesses }
+  }
+
+  for at in places { changes[at].witnesses.push(id) }
 }
 
 fn has_sight_of(character: read Character?, tile: Tile) -> Bool {

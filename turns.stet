@@ -184,6 +184,7 @@ fn places_to_look_from(
   draft: Draft,
   doors: [Tile],
 ) -> Map<Id, Viewpoint?> {
+  proved require never_goes_back(doors)
   claim lists_places(result, characters, draft, doors)
 
   var places = copy draft.viewpoints
@@ -197,7 +198,7 @@ fn places_to_look_from(
         }
     }
 
-    if doors.any(door => character.view.depends_on(door)) and not draft.viewpoints.has(id) {
+    if character.view.depends_on_any(doors) and not draft.viewpoints.has(id) {
       places[id] = character.viewpoint()
     }
   }

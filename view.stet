@@ -159,6 +159,7 @@ pub spec fn never_goes_back(tiles: [Tile]) -> Bool {
 pub fn View.find_in(self, tiles: [Tile]) -> List<Size> {
   proved require never_goes_back(tiles)
   claim every at: Size { result.has(at) == (at < tiles.size and @has(tiles[at])) }
+  claim result.all_distinct(at => at)
 
   // In a small turn, nearly every view misses all of the list's rows. One test of that is easy for
   // the processor to predict, where a search isn't.
@@ -169,18 +170,41 @@ pub fn View.find_in(self, tiles: [Tile]) -> List<Size> {
   while at < tiles.size and tiles[at].y < @top + @height {
     invariant every passed: Size { found.has(passed) == (passed < at and @has(tiles[passed])) }
 
-    tile = tiles[at]
-    if @has(tile) { found.push(at) }
-
-    at += 1
-    if tile.x < @left {
-      at += count_before(tiles[at..], @left, tile.y)
-    } else if tile.x >= @left + @width {
-      at += count_before(tiles[at..], @left, tile.y + 1)
-    }
+    if @has(tiles[at]) { found.push(at) }
+    at = @skip_ahead(tiles, at)
   }
 
   found
+}
+
+// Whether opening or closing any of these tiles could change this view.
+pub fn View.depends_on_any(self, tiles: [Tile]) -> Bool {
+  proved require never_goes_back(tiles)
+  claim result == any tile in tiles { @depends_on(tile) }
+
+  // A few are quicker to try than to search.
+  if tiles.size <= 8 { return tiles.any(tile => @depends_on(tile)) }
+
+  var at = count_before(tiles, @left, @top)
+  while at < tiles.size and tiles[at].y < @top + @height {
+    invariant at <= tiles.size and every tile in tiles[..at] { not @depends_on(tile) }
+
+    if @depends_on(tiles[at]) { return true }
+    at = @skip_ahead(tiles, at)
+  }
+
+  false
+}
+
+// The next index that's worth trying. Any tiles that it jumps over are outside the rectangle.
+fn View.skip_ahead(self, tiles: [Tile], at: Size) -> Size {
+  proved require never_goes_back(tiles) and at < tiles.size and tiles[at].y < @top + @height
+  claim at < result <= tiles.size
+  claim every skipped in at + 1..result { not @covers(tiles[skipped]) }
+
+  (tile, next) = (tiles[at], at + 1)
+  if @left <= tile.x < @left + @width { return next }
+  next + count_before(tiles[next..], @left, if tile.x < @left { tile.y } else { tile.y + 1 })
 }
 
 // How many tiles come before (x, y), in a list that goes row by row.

@@ -47,3 +47,13 @@ test "a search finds each tile that's in sight, on every side of the rectangle" 
   expect View.of(Light { seen, grazed: tiles_at(b, 2).first_items(1) }).find_in(tiles)
     == List.filled_by(tiles.size, at => at).filter(at => seen.has(tiles[at]))
 }
+
+test "a search tells whether any tile has light on it, even if it's only grazed" (
+  a: List<(Near, Near)>,
+  b: List<(Near, Near)>,
+) {
+  lit = tiles_at(a.first_items(2), 2)
+  tiles = (tiles_at(b, 0) + tiles_at(b, 4)).sorted_by(tile => (tile.y, tile.x))
+  expect View.of(Light { seen: lit.first_items(1), grazed: lit }).depends_on_any(tiles)
+    == tiles.any(tile => lit.has(tile))
+}
