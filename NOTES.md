@@ -55,3 +55,6 @@
   set, or whose light fell on a door that ends up changed.
 - With 10,000 characters in the rooms of a map of 1001 by 1001 and a range of 12, a turn in which all
   step takes at most three times as long as single calls, and a turn of one step under 0.5 ms.
+- A turn's doors and characters add up in time, apart from the doors that are near someone. Laying out
+  that map and adding those characters takes at most three times as long in one turn as in two, and
+  closing 100,000 tiles far from 10,000 characters takes under 0.3 s.

@@ -13,6 +13,9 @@ type Draft {
   viewpoints: Map<Id, Viewpoint?> = Map(),
   // Whether each door that they name ends up open.
   doors: Map<Tile, Bool> = Map(),
+  // For each door that they try to close, those who have stood on it since the turn began or it
+  // last closed. Nobody else can be in its way.
+  visitors: Map<Tile, List<Id>>,
 }
 
 fn Dungeon.draft(self, actions: [Action]) -> Draft fails Refusal {
@@ -22,11 +25,12 @@ fn Dungeon.draft(self, actions: [Action]) -> Draft fails Refusal {
 
   claim if fails refusal { @refuses(actions, refusal) }
 
-  var draft = Draft {}
+  var draft = Draft { visitors: @in_doorways(actions) }
   for place, action in actions {
     invariant @allows(actions[..place])
       and draft.follows(self, actions[..place])
       and draft.is_sound(self)
+    invariant draft.knows_visitors(self) and has_closings(draft.visitors, actions)
 
     proof draft.objects_rightly(self, actions[..place], action)
     if draft.objection(self, action) is some(problem) { fail Refusal { problem, place } }
@@ -34,6 +38,25 @@ fn Dungeon.draft(self, actions: [Action]) -> Draft fails Refusal {
   }
 
   draft
+}
+
+// Who's standing on each door that some actions try to close.
+fn Dungeon.in_doorways(self, actions: [Action]) -> Map<Tile, List<Id>> {
+  claim has_closings(result, actions)
+  claim every id, character in @characters { has_visit(result, id, character.position) }
+
+  var visitors = Map<Tile, List<Id>>()
+  for action in actions {
+    if action is :set_door(door, false) { visitors[door] = [] }
+  }
+
+  if visitors.is_empty() { return visitors }
+  for id, character in @characters { note_visit(edit visitors, id, character.position) }
+  visitors
+}
+
+fn note_visit(edit visitors: Map<Tile, List<Id>>, id: Id, tile: Tile) {
+  if edit visitors.get(tile) is some(ids) { ids.push(id) }
 }
 
 fn Draft.record(edit self, dungeon: Dungeon, action: Action) {
@@ -48,10 +71,16 @@ fn Draft.record(edit self, dungeon: Dungeon, action: Action) {
     :set_range(id, range) =>
       @viewpoints[id] = @viewpoint_of(dungeon, id).map(was => Viewpoint { ..was, range })
   }
+
+  if action is :add(id, tile) | :move(id, tile) { note_visit(edit @visitors, id, tile) }
+  if action is :set_door(door, false) { @visitors[door] = [] }
 }
 
 // Why an action can't come next, if it can't.
 fn Draft.objection(self, dungeon: Dungeon, action: Action) -> Problem? {
+  proved require @knows_visitors(dungeon)
+  proved require if action is :set_door(door, false) { @visitors.has(door) }
+
   match action {
     :add(id, _) if @has(dungeon, id) => :id_in_use
     :move(id, _) | :remove(id) | :set_range(id, _) if not @has(dungeon, id) => :unknown_character
@@ -77,12 +106,10 @@ fn Draft.is_open(self, dungeon: Dungeon, tile: Tile) -> Bool {
 }
 
 fn Draft.is_occupied(self, dungeon: Dungeon, tile: Tile) -> Bool {
+  proved require @knows_visitors(dungeon) and @visitors.has(tile)
   claim result == any id: Id { @position_of(dungeon, id) == tile }
 
-  @viewpoints.any((_, entry) => entry?.position == tile)
-    or dungeon.characters.any(
-      (id, character) => character.position == tile and not @viewpoints.has(id)
-    )
+  @visitors[tile].any(id => @viewpoint_of(dungeon, id)?.position == tile)
 }
 
 // The doors that don't end up as they are on this map, row by row.
@@ -93,7 +120,7 @@ fn Draft.changed_doors(self, map: Grid) -> List<Tile> {
 
   claim is_row_by_row(result)
 
-  @doors.keys()
-    .filter(door => @doors.get(door) != map.is_open(door))
+  @doors
+    .filter_map((door, is_open) => if is_open != map.is_open(door) { some(door) } else { none })
     .sorted_by(door => (door.y, door.x))
 }

@@ -79,6 +79,17 @@ test "a turn is refused at its first bad action, and changes nothing" {
   expect dungeon.play([:move(7, at(2)), opening(2)]) fails Refusal { problem: :blocked, place: 0 }
 }
 
+test "a door can close once everyone has left it, until someone comes back" {
+  var dungeon = dungeon_of("...", [(1, at(0)), (2, at(0))])
+  leaving: Action = each(:move(1, at(1)), :remove(1))
+  expect dungeon.play([leaving, closing(0)]) fails Refusal { problem: :occupied, place: 1 }
+
+  cleared: List<Action> = [leaving, :move(2, at(2)), closing(0), opening(0)]
+  coming: Action = each(:move(2, at(0)), :add(3, at(0)))
+  expect dungeon.play(cleared + [coming, closing(0)]) fails Refusal { problem: :occupied, place: 5 }
+  expect dungeon.play(cleared + [closing(0)]).doors.size == 1
+}
+
 test "a tile off the map is refused, but a bad id comes first" {
   var dungeon = corridor()
   far = each(at(-1), at(5), at(0, 1), at(Int.min_value(), Int.max_value()))
