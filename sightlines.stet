@@ -405,7 +405,7 @@ export fn Dungeon.in_sight_of(self, id: Id) -> List<Id> fails Problem {
   for other, character in @characters {
     // Their stored views give the same answer as the map does.
     prove viewer.sees(character) == @has_in_view(id, other)
-    if other != id and viewer.sees(character) { ids.push(other) }
+    if viewer.sees(character) and other != id { ids.push(other) }
   }
 
   ids

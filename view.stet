@@ -75,7 +75,11 @@ fn View.of(light: Light) -> View {
 }
 
 fn View.covers(self, tile: Tile) -> Bool {
-  @left <= tile.x < @left + @width and @top <= tile.y < @top + @height
+  claim result == (@left <= tile.x < @left + @width and @top <= tile.y < @top + @height)
+
+  // Nearly all of a large dungeon's characters are outside the rectangle, but on no predictable
+  // side of it, so this has no branches. An offset that's negative wraps to one that's too large.
+  (u64.wrap(tile.x -% @left) < u64(@width)) & (u64.wrap(tile.y -% @top) < u64(@height))
 }
 
 fn View.shade(self, tile: Tile) -> Shade {
@@ -132,7 +136,9 @@ pub fn View.without(self, other: View) -> List<Tile> {
       }
 
       tile = Tile { x, y }
-      if @has(tile) and not other.has(tile) { tiles.push(tile) }
+      if @shades[(y - @top) * @width + (x - @left)] == :seen and not other.has(tile) {
+        tiles.push(tile)
+      }
     }
   }
 
