@@ -13,10 +13,18 @@ type Draft {
   viewpoints: Map<Id, Viewpoint?> = Map(),
   // Whether each door that they name ends up open.
   doors: Map<Tile, Bool> = Map(),
-  // For each door that they try to close, those who have stood on it since the turn began or it
-  // last closed. Nobody else can be in its way.
-  visitors: Map<Tile, List<Id>>,
+  doorways: Doorways,
 }
+
+// Tells who may be in a door's way, without a pass over all of the characters for each door.
+type Doorways {
+  // It's none if every tile is watched.
+  watched: Set<Tile>?,
+  // Those who have stood on a watched tile since the turn began, or since it last closed.
+  visitors: Map<Tile, List<Id>> = Map(),
+}
+
+fn Doorways.watch(self, tile: Tile) -> Bool { @watched?.has(tile) else true }
 
 fn Dungeon.draft(self, actions: [Action]) -> Draft fails Refusal {
   claim if succeeds {
@@ -25,12 +33,12 @@ fn Dungeon.draft(self, actions: [Action]) -> Draft fails Refusal {
 
   claim if fails refusal { @refuses(actions, refusal) }
 
-  var draft = Draft { visitors: @in_doorways(actions) }
+  var draft = Draft { doorways: @doorways(actions) }
   for place, action in actions {
     invariant @allows(actions[..place])
       and draft.follows(self, actions[..place])
       and draft.is_sound(self)
-    invariant draft.knows_visitors(self) and has_closings(draft.visitors, actions)
+    invariant draft.knows_visitors(self) and draft.doorways.watch_all(actions)
 
     proof draft.objects_rightly(self, actions[..place], action)
     if draft.objection(self, action) is some(problem) { fail Refusal { problem, place } }
@@ -41,22 +49,37 @@ fn Dungeon.draft(self, actions: [Action]) -> Draft fails Refusal {
 }
 
 // Who's standing on each door that some actions try to close.
-fn Dungeon.in_doorways(self, actions: [Action]) -> Map<Tile, List<Id>> {
-  claim has_closings(result, actions)
-  claim every id, character in @characters { has_visit(result, id, character.position) }
+fn Dungeon.doorways(self, actions: [Action]) -> Doorways {
+  claim result.watch_all(actions)
+  claim every id, character in @characters { result.know_of(id, character.position) }
 
-  var visitors = Map<Tile, List<Id>>()
-  for action in actions {
-    if action is :set_door(door, false) { visitors[door] = [] }
+  closings = actions.count(action => action is :set_door(_, false))
+  if closings == 0 { return Doorways { watched: Set() } }
+
+  // With far more doors than characters, it's quicker to note everyone than to list the doors.
+  var doorways = Doorways {
+    watched: if closings / 8 > @characters.size { none } else { doors_closed_by(actions) },
   }
 
-  if visitors.is_empty() { return visitors }
-  for id, character in @characters { note_visit(edit visitors, id, character.position) }
-  visitors
+  for id, character in @characters { doorways.note(id, character.position) }
+  doorways
 }
 
-fn note_visit(edit visitors: Map<Tile, List<Id>>, id: Id, tile: Tile) {
-  if edit visitors.get(tile) is some(ids) { ids.push(id) }
+fn doors_closed_by(actions: [Action]) -> Set<Tile> {
+  claim every action in actions {
+    if action is :set_door(door, false) { result.has(door) }
+  }
+
+  var doors = Set<Tile>()
+  for action in actions {
+    if action is :set_door(door, false) { doors.add(door) }
+  }
+
+  doors
+}
+
+fn Doorways.note(edit self, id: Id, tile: Tile) {
+  if @watch(tile) { @visitors.get_or_insert(tile, []).push(id) }
 }
 
 fn Draft.record(edit self, dungeon: Dungeon, action: Action) {
@@ -72,14 +95,14 @@ fn Draft.record(edit self, dungeon: Dungeon, action: Action) {
       @viewpoints[id] = @viewpoint_of(dungeon, id).map(was => Viewpoint { ..was, range })
   }
 
-  if action is :add(id, tile) | :move(id, tile) { note_visit(edit @visitors, id, tile) }
-  if action is :set_door(door, false) { @visitors[door] = [] }
+  if action is :add(id, tile) | :move(id, tile) { @doorways.note(id, tile) }
+  if action is :set_door(door, false) { @doorways.visitors.swap_remove(door) }
 }
 
 // Why an action can't come next, if it can't.
 fn Draft.objection(self, dungeon: Dungeon, action: Action) -> Problem? {
   proved require @knows_visitors(dungeon)
-  proved require if action is :set_door(door, false) { @visitors.has(door) }
+  proved require if action is :set_door(door, false) { @doorways.watch(door) }
 
   match action {
     :add(id, _) if @has(dungeon, id) => :id_in_use
@@ -106,10 +129,11 @@ fn Draft.is_open(self, dungeon: Dungeon, tile: Tile) -> Bool {
 }
 
 fn Draft.is_occupied(self, dungeon: Dungeon, tile: Tile) -> Bool {
-  proved require @knows_visitors(dungeon) and @visitors.has(tile)
+  proved require @knows_visitors(dungeon) and @doorways.watch(tile)
   claim result == any id: Id { @position_of(dungeon, id) == tile }
 
-  @visitors[tile].any(id => @viewpoint_of(dungeon, id)?.position == tile)
+  visitors = @doorways.visitors.get(tile) else return false
+  visitors.any(id => @viewpoint_of(dungeon, id)?.position == tile)
 }
 
 // The doors that don't end up as they are on this map, row by row.

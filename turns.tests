@@ -82,12 +82,19 @@ test "a turn is refused at its first bad action, and changes nothing" {
 test "a door can close once everyone has left it, until someone comes back" {
   var dungeon = dungeon_of("...", [(1, at(0)), (2, at(0))])
   leaving: Action = each(:move(1, at(1)), :remove(1))
-  expect dungeon.play([leaving, closing(0)]) fails Refusal { problem: :occupied, place: 1 }
+
+  // A turn with far more doors than characters keeps track of them in another way.
+  more = List.filled(each(0, 100), closing(0))
+  expect dungeon.play([leaving, closing(0)] + more) fails Refusal { problem: :occupied, place: 1 }
 
   cleared: List<Action> = [leaving, :move(2, at(2)), closing(0), opening(0)]
   coming: Action = each(:move(2, at(0)), :add(3, at(0)))
-  expect dungeon.play(cleared + [coming, closing(0)]) fails Refusal { problem: :occupied, place: 5 }
-  expect dungeon.play(cleared + [closing(0)]).doors.size == 1
+  expect dungeon.play(cleared + [coming, closing(0)] + more) fails Refusal {
+    problem: :occupied,
+    place: 5,
+  }
+
+  expect dungeon.play(cleared + [closing(0)] + more).doors.size == 1
 }
 
 test "a tile off the map is refused, but a bad id comes first" {

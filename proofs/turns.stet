@@ -41,26 +41,26 @@ spec fn Draft.follows(self, dungeon: Dungeon, actions: [Action]) -> Bool {
     and every id: Id { @viewpoints.has(id) == is_named(id, actions) }
 }
 
-spec fn has_closings(visitors: Map<Tile, List<Id>>, actions: [Action]) -> Bool {
+spec fn Doorways.watch_all(self, actions: [Action]) -> Bool {
   every action in actions {
-    if action is :set_door(door, false) { visitors.has(door) }
+    if action is :set_door(door, false) { @watch(door) }
   }
 }
 
-spec fn has_visit(visitors: Map<Tile, List<Id>>, id: Id, tile: Tile) -> Bool {
-  if visitors.get(tile) is some(ids) { ids.has(id) }
+spec fn Doorways.know_of(self, id: Id, tile: Tile) -> Bool {
+  if @watch(tile) { @visitors.get(tile) is some(ids) and ids.has(id) }
 }
 
 // Whether each list of visitors has everyone who's standing on its door.
 spec fn Draft.knows_visitors(self, dungeon: Dungeon) -> Bool {
   every id: Id {
-    if @position_of(dungeon, id) is some(tile) { has_visit(@visitors, id, tile) }
+    if @position_of(dungeon, id) is some(tile) { @doorways.know_of(id, tile) }
   }
 }
 
 proof fn Draft.objects_rightly(self, dungeon: Dungeon, done: [Action], action: Action) {
   require @follows(dungeon, done), @is_sound(dungeon), @knows_visitors(dungeon)
-  require if action is :set_door(door, false) { @visitors.has(door) }
+  require if action is :set_door(door, false) { @doorways.watch(door) }
   claim @objection(dungeon, action) == dungeon.objection(done, action)
 }
 
