@@ -144,7 +144,34 @@ static void doors_and_characters_add_up(Doors doors, bool is_opening, Deed deed,
   std::exit(1);
 }
 
+static double time_steps_in_a_sealed_cell(int range) {
+  constexpr int width = 1'000'000, x = 500'000;
+  std::vector<std::uint8_t> blocking(width * 3, 1);
+  blocking[width + x] = blocking[width + x + 1] = 0;
+  Dungeon dungeon(width, 3, blocking, range);
+
+  Tiles cell;
+  for (int at = 0; at < 12; at++) cell.push_back({x - 1 + at % 4, at / 4});
+  EXPECT(dungeon.add(1, {x, 1}).entered == cell);
+
+  Best steps;
+  for (int round = 0; round < 200; round++) {
+    steps.time([&] {
+      for (int to : {x + 1, x}) {
+        const ViewChange change = dungeon.move(1, {to, 1});
+        EXPECT(change.entered.empty() && change.left.empty());
+      }
+    });
+  }
+  return steps.seconds;
+}
+
+static void a_view_ends_where_its_light_does() {
+  EXPECT(time_steps_in_a_sealed_cell(INT32_MAX) <= 10 * time_steps_in_a_sealed_cell(12));
+}
+
 int main() {
+  a_view_ends_where_its_light_does();
   for (Doors doors : {among_them, beside_them, below_them, just_the_gate}) {
     for (Deed deed : {stay, arrive, leave, squint, visit_the_gate}) {
       for (bool is_opening : {false, true}) {
