@@ -442,6 +442,8 @@ fn refresh_views(edit characters: Map<Id, Character>, map: Grid, door: Tile) -> 
   claim every change in result { change.is_in_order() }
 
   claim characters.keys() == (old characters).keys() and follow_roster(result, characters.keys())
+  claim shadowcast.cast.calls.size
+    <= (old characters).values().count(character => character.view.depends_on(door))
 
   var changes = List<ViewChange>()
   for id, edit character in characters {
@@ -460,6 +462,9 @@ fn refresh_views(edit characters: Map<Id, Character>, map: Grid, door: Tile) -> 
 
     invariant every change in changes { not _rest.has(change.character) }
     invariant lists_changes(changes, old characters, characters)
+    invariant shadowcast.cast.calls.size
+      <= (old characters).values()[..characters.size - _rest.size()]
+        .count(done => done.view.depends_on(door))
 
     if not character.view.depends_on(door) { continue }
 
