@@ -79,6 +79,9 @@ fn Sweep.run(self, edit light: Light) {
   var beams: List<Beam> = [Beam.whole_quadrant()], next = List<Beam>()
   last_depth = min(@range, max(@grid.width, @grid.height) - 1)
   for depth in 1..last_depth + 1 {
+    // Every pass so far has lit a row, so by the claim above, none has gone on in the dark.
+    invariant Sweep.light_row.calls.size == depth - 1
+
     invariant @arrives(beams, depth)
     invariant every tile: Tile {
       light.seen.has(tile)
