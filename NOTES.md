@@ -1,18 +1,14 @@
 # Notes
 
 ## Open questions
-1. **Should a longer range let her see someone who can't see her?** The ticket on ranges says that her
-   sight goes by her own range, but doesn't lift rule 1. The two clash when only one of two characters
-   has the other within range. Rule 1 is kept there: neither sees the other, and they haven't met.
-   Her tiles still go by her own range. So an archer can see a goblin's tile and not the goblin, and
-   someone with a range of 0 is seen only from her own tile. The other fair choice is that both see
-   each other, but then a blinded character would see a goblin on a tile that isn't in her view.
+None.
 
 ## Rules that must always hold
 1. **No unfair ambush.** If a goblin can see her, she can see it, whatever their ranges.
 2. **No stale view.** After any step, door, change of range or turn, every view is what a fresh
    calculation would give.
-3. **No gaps in the walls.** In an empty room, she sees every wall of it that's within her range.
+3. **No gaps in a rectangular room's walls.** She sees every wall of an empty rectangular room that's
+   within her range. In any other room, one wall may hide another.
 4. **No seeing through walls.** She sees a tile exactly when it's within her range and a straight
    line reaches its center, or if it blocks, the diamond inside it. She sees nothing outside a sealed
    room.

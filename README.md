@@ -137,6 +137,23 @@ While it runs, a turn holds both the old and the new version of each view that i
 - A step or a change of range recomputes only that character's view. A door recomputes only the views
   whose light falls on it.
 
+### For level designers
+**Only an empty rectangular room is sure to show all of its walls** that are within her range. In any
+other room, even an empty one, one wall may hide another, and so leave a gap beside floor that she
+sees. This is the top of a round room, which is open where (x - 7)² + (y - 7)² ≤ 42:
+
+```text
+###############
+###?#@....#?###
+##?.........###
+##...........##
+```
+
+From `@` at (5, 1), she sees the floor at (3, 2) and (11, 2), but not the walls beside it that are
+marked `?`, at (3, 1), (11, 1) and (2, 2). The walls at (4, 1) and (10, 1) are in the way. She misses
+such a wall from 28 of the room's 137 places.
+
+### What it costs
 With 50 characters in rooms and a range of 12, a step takes about 5 µs and a door about 10 µs.
 
 A view's time and memory grow with **the smallest rectangle around its light,** however few of that

@@ -132,8 +132,8 @@ fn Sweep.light_row(self, depth: Depth, beams: [Beam], edit light: Light) {
   proof beams_light_the_row(self, beams, depth)
 }
 
-// Any light shows a blocking tile, which keeps a room's walls whole. An open tile has to be lit at
-// its center, where an eye would be, which keeps sight mutual.
+// Any light shows a blocking tile, which keeps a rectangular room's walls whole. An open tile has
+// to be lit at its center, where an eye would be, which keeps sight mutual.
 fn Sweep.light_tiles(self, depth: Depth, beam: Beam, edit light: Light) {
   claim every tile: Tile {
     light.seen.has(tile) == ((old light).seen.has(tile) or @shows_by(beam, depth, tile))

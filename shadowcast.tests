@@ -92,8 +92,8 @@ test "sight between open tiles is mutual" (seed: u32, range: u8) {
   }
 }
 
-// **No gaps in the walls.**
-test "all of an empty room is seen from anywhere in it" {
+// **No gaps in a rectangular room's walls.**
+test "all of an empty rectangular room is seen from anywhere in it" {
   (width, height) = (each(3, 4, 9, 16), each(3, 4, 7))
   wall = "#".repeat(width)
   picture = Picture(wall + "\n#{".".repeat(width - 2)}#".repeat(height - 2) + "\n" + wall)
@@ -101,6 +101,19 @@ test "all of an empty room is seen from anywhere in it" {
   for eye in picture.tiles().filter(tile => grid.is_open(tile)) {
     expect Set.of(cast(grid, eye, 99).seen) == Set.of(picture.tiles())
   }
+}
+
+test "in a round room, one wall may hide another" {
+  marks = List.filled_by(15 * 15, at => {
+    if (at % 15 - 7).pow(2) + (at / 15 - 7).pow(2) <= 42 { u8('.') } else { '#' }
+  })
+
+  picture = Picture { width: 15, height: 15, marks }
+  eye = Tile { x: 5, y: 1 }
+  seen = cast(picture.grid(), eye, 30).seen
+  for (x, y) in [(4, 1), (10, 1), (3, 2)] { expect seen.has(Tile { x, y }) }
+  for (x, y) in [(3, 1), (11, 1), (2, 2)] { expect not seen.has(Tile { x, y }) }
+  expect picture.showing(seen) == picture.showing(plain.view(picture, eye, 30))
 }
 
 // **No seeing through walls.**

@@ -1,5 +1,5 @@
-// **No gaps in the walls.** From anywhere in an empty rectangular room, she sees all of its walls
-// and corners, and all of its floor, as far as her range goes.
+// **No gaps in a rectangular room's walls.** From anywhere in an empty rectangular room, she sees
+// all of its walls and corners, and all of its floor, as far as her range goes.
 
 part of sight
 
