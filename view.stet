@@ -174,6 +174,7 @@ pub fn View.find_in(self, tiles: [Tile]) -> List<Size> {
 
   var found = List<Size>(), at = count_before(tiles, @left, @top)
   while at < tiles.size and tiles[at].y < @top + @height {
+    // No tile in sight has been jumped over.
     invariant every passed: Size { found.has(passed) == (passed < at and @has(tiles[passed])) }
 
     if @has(tiles[at]) { found.push(at) }

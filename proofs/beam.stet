@@ -46,6 +46,7 @@ proof fn falls_between_edges(beam: Beam, depth: Int, column: Int) {
   } else {
     // The beam starts after the tile or ends before it, and so does each of its rays.
     prove every ray: Ray { not (beam.holds(ray) and ray.column(depth) == column) } by {
+      // No ray of a beam that starts after the tile is in it.
       sight.slope_and_edge(ray, beam.start.columns, beam.start.rows, depth, column + 1)
 
       // The same goes for a beam that ends before the tile.

@@ -232,8 +232,6 @@ proof fn pairs_are_right(from: Dungeon, to: Dungeon, patch: Patch, pairs: [Pair]
 
   from.views_tell_who_sees_whom()
   to.views_tell_who_sees_whom()
-  from.sight_is_mutual()
-  to.sight_is_mutual()
 }
 
 proof fn tally_is_kept(was: Dungeon, now: Dungeon, met: [Pair], parted: [Pair]) {
@@ -294,7 +292,6 @@ proof fn doors_are_right(
 
   was.views_are_fresh()
   now.views_are_fresh()
-  prove changes.map(change => change.tile) == doors
   prove every door in doors {
     every id: Id {
       is_witness(now.characters, undo, id, door)
