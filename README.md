@@ -116,11 +116,13 @@ of 12:
 |-|-|
 | They all step | 75 ms, which is 1.4 times the 52 ms that those steps take as single calls |
 | One steps | 0.13 ms |
-| One door moves | 0.2 ms |
-| All 12,595 doors move | 0.7 s, about the same as single calls |
+| One door moves | 0.15 ms |
+| All 12,595 doors move | 80 ms |
+| All 758,520 floor tiles are opened, and then everyone is added | 0.3 s, which is twice as long as two turns take |
 
-Every turn passes over all of the characters, and so does each door in it. Crowds cost more, since a
-turn checks each pair in sight that it may have changed: 5,000 who step together on one tile take 1 s.
+Every turn passes over all of the characters, and searches its doors for those near each of them. So
+closing 100,000 tiles that nobody is near takes only 20 ms. Crowds cost more, since a turn checks each
+pair in sight that it may have changed: 5,000 who step together on one tile take 1 s.
 While it runs, a turn holds both the old and the new version of each view that it works out.
 
 ## How sight works
@@ -168,7 +170,8 @@ A door costs about one step for each view that it recomputes. Finding those take
 turns.
 
 ## What's proved
-These hold for every map, range and series of calls. None is left to a check at run time.
+These hold for every map, range and series of calls to one copy of the library. None is left to a
+check at run time. That each call goes to that copy is checked by the wrapper, on every call.
 
 **Sight**
 - If one character sees another, that one sees her, whatever their ranges. They see each other just
@@ -202,19 +205,24 @@ These hold for every map, range and series of calls. None is left to a check at 
   it. Asking what someone sees recomputes none.
 - A turn recomputes each view at most once, and only for someone who was added or moved, whose range
   was set, or whose light fell on a door that ends up changed.
+- Working out a view goes outward a row at a time, in each of four directions. It passes over no more
+  rows once it reaches her range, or walls have blocked all its light in that direction.
 - A view is stored in the smallest rectangle that holds its light.
 
 ### Where the proofs stop
 - **What "visible" means.** The proofs use the rule of straight lines in sight.stet. That it matches
   what "How sight works" says of diamonds, cracks and grazing is only tested, on examples and against
   a separate ray tracer.
-- **Time.** Working out a view should stop at her range, or as soon as walls have blocked all its
-  light. It's proved to light no row of tiles past that point, but not that it then ends at once. The
-  times above were measured, and tests check only these limits:
+- **Time.** The proofs count views and rows, and no other work. The times above were measured, and
+  tests check only these limits:
+  - In a sealed cell, a step with the longest range takes at most ten times as long as with 12.
   - A view doesn't visit the same tile over and over.
   - A door with no light on it is quick, however far the characters see.
   - Among the 10,000 characters in "Turns", a turn of one step takes under 0.5 ms, and one in which
     all step takes at most three times as long as single calls.
+  - A turn's doors and characters add up in time, and don't multiply. Laying out that level and filling
+    it takes at most three times as long in one turn as in two, and closing those 100,000 tiles takes
+    under 0.3 s.
 - **Memory.** Nothing limits it, and running out can end the game. A call briefly needs about 32 bytes
   for each tile that it reports, so long ranges on open ground can take gigabytes.
 - **The C++.** All of it is only tested, including the wrapper sightlines.hpp and its use from threads.
