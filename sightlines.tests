@@ -1,19 +1,6 @@
 import ./pictures { Picture }
 import ./plain
-
-const hero = 1
-const goblin = 2
-
-fn at(x: Int, y: Int) -> Tile { Tile { x, y } }
-
-// The hero stands at `@`, and a goblin at `g`.
-fn dungeon_of(map: Str, range: Int = 99) -> Dungeon {
-  picture = Picture(map)
-  var dungeon = Dungeon.new(picture.width, picture.height, picture.blocking(), range)
-  _ = dungeon.add(hero, picture.find('@'))
-  _ = dungeon.add(goblin, picture.find('g'))
-  dungeon
-}
+import ./shorthand { at, change, dungeon_of, goblin, hall, hero }
 
 test "a step reports the tiles that entered and left" {
   var dungeon = dungeon_of("..@...g", range: 2)
@@ -147,32 +134,20 @@ test "a removal moves the last character into the gap, and one who returns comes
   expect open_and_list(edit dungeon) == [30, 40, 50, 20, 10]
 }
 
-// The hero stands at the west end, and the dungeon's range is 2.
-fn hall() -> Dungeon {
-  var dungeon = Dungeon.new(7, 1, [0; 7], 2)
-  _ = dungeon.add(hero, at(0, 0))
-  dungeon
-}
-
-// A change to the hero's view, given as the columns of row 0 that it gains and loses.
-fn change(gains: [Int] = [], loses: [Int] = []) -> ViewChange {
-  ViewChange { character: hero, entered: gains.map(x => at(x, 0)), left: loses.map(x => at(x, 0)) }
-}
-
 test "a change of range reports the tiles that entered and left" {
   var dungeon = hall()
-  expect dungeon.set_range(hero, 4) == change(gains: [3, 4])
-  expect dungeon.set_range(hero, 4) == change()
-  expect dungeon.set_range(hero, 0) == change(loses: [1, 2, 3, 4])
+  expect dungeon.set_range(hero, 4) == change(hero, gains: [3, 4])
+  expect dungeon.set_range(hero, 4) == change(hero)
+  expect dungeon.set_range(hero, 0) == change(hero, loses: [1, 2, 3, 4])
   expect dungeon.view(hero) == [at(0, 0)]
 }
 
 test "she keeps her range when she steps, but not when she's added again" {
   var dungeon = hall()
-  expect dungeon.set_range(hero, 1) == change(loses: [2])
-  expect dungeon.move(hero, at(3, 0)) == change(gains: [2, 3, 4], loses: [0, 1])
+  expect dungeon.set_range(hero, 1) == change(hero, loses: [2])
+  expect dungeon.move(hero, at(3, 0)) == change(hero, gains: [2, 3, 4], loses: [0, 1])
   _ = dungeon.remove(hero)
-  expect dungeon.add(hero, at(3, 0)) == change(gains: [1, 2, 3, 4, 5])
+  expect dungeon.add(hero, at(3, 0)) == change(hero, gains: [1, 2, 3, 4, 5])
 }
 
 test "a bad range is refused, but a bad id comes first" {
@@ -181,8 +156,8 @@ test "a bad range is refused, but a bad id comes first" {
   expect dungeon.set_range(9, bad) fails :unknown_character
   expect dungeon.set_range(hero, bad) fails :bad_range
   expect dungeon == hall()
-  expect dungeon.move(hero, at(1, 0)) == change(gains: [3])
-  expect dungeon.set_range(hero, (1 << 31) - 1) == change(gains: [4, 5, 6])
+  expect dungeon.move(hero, at(1, 0)) == change(hero, gains: [3])
+  expect dungeon.set_range(hero, (1 << 31) - 1) == change(hero, gains: [4, 5, 6])
 }
 
 test "her own range is a circle" {

@@ -1,45 +1,7 @@
 import random
 import ./pictures { Picture }
 import ./plain
-
-fn at(x: Int, y: Int = 0) -> Tile { Tile { x, y } }
-
-fn opening(x: Int) -> Action { :set_door(at(x), true) }
-
-fn closing(x: Int) -> Action { :set_door(at(x), false) }
-
-// A change to a view, given as the columns of row 0 that it gains and loses.
-fn change(character: Id, gains: [Int] = [], loses: [Int] = []) -> ViewChange {
-  ViewChange { character, entered: gains.map(x => at(x)), left: loses.map(x => at(x)) }
-}
-
-fn opened(x: Int, witnesses: [Id]) -> DoorChange {
-  DoorChange { tile: at(x), is_open: true, witnesses }
-}
-
-fn closed(x: Int, witnesses: [Id]) -> DoorChange {
-  DoorChange { tile: at(x), is_open: false, witnesses }
-}
-
-fn report(
-  views: [ViewChange] = [],
-  met: [(Id, Id)] = [],
-  parted: [(Id, Id)] = [],
-  doors: [DoorChange] = [],
-) -> TurnReport {
-  TurnReport { views, met: pairs_of(met), parted: pairs_of(parted), doors }
-}
-
-fn pairs_of(both: [(Id, Id)]) -> List<Pair> {
-  both.map(((first, second)) => Pair { first, second })
-}
-
-fn dungeon_of(map: Str, characters: [(Id, Tile)], range: Int = 8) -> Dungeon {
-  picture = Picture(map)
-  var dungeon = Dungeon.new(picture.width, picture.height, picture.blocking(), range)
-  for (id, position) in characters { _ = dungeon.add(id, position) }
-  dungeon
-}
+import ./shorthand { at, change, closed, closing, dungeon_of, hall, opened, opening, report }
 
 fn corridor() -> Dungeon { dungeon_of("..#..", [(7, at(0)), (3, at(4))]) }
 
@@ -189,8 +151,6 @@ test "one turn lays out a level and fills it" {
       ],
     )
 }
-
-fn hall() -> Dungeon { dungeon_of(".......", [(1, at(0))], range: 2) }
 
 test "a turn with a bad range is refused, but a bad id comes first" {
   var dungeon = hall()
