@@ -1,6 +1,6 @@
 import ./pictures { Picture }
-import ./plain
 import ./shorthand { at, change, dungeon_of, goblin, hall, hero }
+import ./world { World }
 
 test "a step reports the tiles that entered and left" {
   var dungeon = dungeon_of("..@...g", range: 2)
@@ -189,99 +189,69 @@ test "someone who's blinded sees and is seen only on her own tile" {
 }
 
 type Few = Int where 0 <= it < 4
+
+// An action in a form that suits any map. Its u8 chooses a tile or a range.
 type Step = add(Few, u8) | move(Few, u8) | remove(Few) | door(u8, Bool) | set_range(Few, u8)
 
-// What an engine knows: the map, who came in what order, where everyone is, how far they see, and
-// the views that the reports add up to.
-type Engine {
-  picture: Picture,
-  range: Int,
-  order: List<Id> = [],
-  positions: Map<Id, Tile> = Map(),
-  ranges: Map<Id, Int> = Map(),
-  views: Map<Id, Set<Tile>> = Map(),
+fn Step.action(self, tiles: [Tile]) -> Action {
+  match self {
+    :add(id, choice) => :add(id, tiles[Int(choice) % tiles.size])
+    :move(id, choice) => :move(id, tiles[Int(choice) % tiles.size])
+    :remove(id) => :remove(id)
+    :door(choice, is_open) => :set_door(tiles[Int(choice) % tiles.size], is_open)
+    :set_range(id, choice) => :set_range(id, choice % 16)
+  }
 }
 
-fn Engine.apply(edit self, change: ViewChange) {
-  edit tiles = @views.get_or_insert(change.character, Set())
+// Makes the single call for an action, and returns what it reports.
+fn changes_from(edit dungeon: Dungeon, action: Action) -> List<ViewChange> {
+  match action {
+    :add(id, tile) => [dungeon.add(id, tile)]
+    :move(id, tile) => [dungeon.move(id, tile)]
+    :remove(id) => [dungeon.remove(id)]
+    :set_door(door, is_open) => dungeon.set_door(door, is_open)
+    :set_range(id, range) => [dungeon.set_range(id, range)]
+  }
+}
+
+// Keeps the views that the reports add up to, as an engine would.
+fn add_up(edit views: Map<Id, Set<Tile>>, change: ViewChange) {
+  edit tiles = views.get_or_insert(change.character, Set())
   expect change.entered.all(tile => not tiles.has(tile))
     and change.left.all(tile => tiles.has(tile))
   tiles.extend(change.entered)
   tiles.retain(tile => not change.left.has(tile))
 }
 
-// Why a step should be refused, if it should.
-fn Engine.objection(self, step: Step) -> Problem? {
-  size = @picture.marks.size
-  match step {
-    :add(id, _) if @order.has(id) => :id_in_use
-    :move(id, _) | :remove(id) | :set_range(id, _) if not @order.has(id) => :unknown_character
-    :add(_, place) | :move(_, place) if @picture.marks[Int(place) % size] == '#' => :blocked
-    :door(place, false) if @positions.values().has(@picture.tiles()[Int(place) % size]) => :occupied
-    else => none
-  }
-}
-
-fn Engine.play(edit self, edit dungeon: Dungeon, step: Step) {
-  tiles = @picture.tiles()
-  match step {
-    :add(id, place) => {
-      @apply(dungeon.add(id, tiles[Int(place) % tiles.size]))
-      @positions[id] = tiles[Int(place) % tiles.size]
-      @ranges[id] = @range
-      @order.push(id)
-    }
-    :move(id, place) => {
-      @apply(dungeon.move(id, tiles[Int(place) % tiles.size]))
-      @positions[id] = tiles[Int(place) % tiles.size]
-    }
-    :remove(id) => {
-      @apply(dungeon.remove(id))
-      @positions.swap_remove(id)
-      last = @order.pop() else panic("she was there")
-      if @order.find(id) is some(gap) { @order[gap] = last }
-      expect @views[id].is_empty()
-    }
-    :door(place, is_open) => {
-      before = copy @views
-      changes = dungeon.set_door(tiles[Int(place) % tiles.size], is_open)
-      for change in changes { @apply(change) }
-      expect changes.map(change => change.character)
-        == @order.filter(id => @views[id] != before[id])
-      @picture.marks[Int(place) % tiles.size] = if is_open { '.' } else { '#' }
-    }
-    :set_range(id, range) => {
-      @apply(dungeon.set_range(id, range % 16))
-      @ranges[id] = range % 16
-    }
-  }
-}
-
 // **No stale view,** and **the engine's picture never drifts.**
 test "the reports add up to fresh views" (seed: u32, range: u8, steps: List<Step>) {
-  var engine = Engine { picture: Picture.random(seed), range: range % 12 }
-  picture = copy engine.picture
-  var dungeon = Dungeon.new(picture.width, picture.height, picture.blocking(), range % 12)
+  var world = World { picture: Picture.random(seed), range: range % 12 }
+  var dungeon = world.empty_dungeon(), views = Map<Id, Set<Tile>>()
   for step in steps {
-    before = copy dungeon
-    objection = engine.objection(step)
-    var refusal: Problem? = none
-    engine.play(edit dungeon, step) catch problem {
-      refusal = problem
+    action = step.action(world.picture.tiles())
+    if world.objection(action) is some(expected) {
+      before = copy dungeon
+      expect changes_from(edit dungeon, action) fails actual and actual == expected
       expect dungeon == before
+    } else {
+      earlier = copy views
+      changes = changes_from(edit dungeon, action)
+      for change in changes { add_up(edit views, change) }
+      world.follow(action)
+      if action is :remove(id) { expect views[id].is_empty() }
+      if action is :set_door(_, _) {
+        expect changes.map(change => change.character)
+          == world.order.filter(id => views[id] != earlier[id])
+      }
     }
 
-    expect refusal == objection
-
-    for id, position in engine.positions {
-      fresh = plain.view(engine.picture, position, engine.ranges[id])
-      expect dungeon.view(id) == fresh and engine.views[id] == Set.of(fresh)
-      expect dungeon.in_sight_of(id) == engine.order.filter(
-        other => other != id
-          and fresh.has(engine.positions[other])
-          and engine.views[other].has(position)
+    for id, position in world.positions {
+      fresh = world.view(id)
+      expect dungeon.view(id) == fresh and views[id] == Set.of(fresh)
+      expect dungeon.in_sight_of(id) == world.order.filter(
+        other => other != id and fresh.has(world.positions[other]) and views[other].has(position)
       )
-      for other, _ in engine.positions {
+      for other in world.order {
         expect dungeon.sees(id, other) == dungeon.sees(other, id)
         expect dungeon.sees(id, other) == (other == id or dungeon.in_sight_of(id).has(other))
       }

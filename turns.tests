@@ -1,7 +1,7 @@
 import random
 import ./pictures { Picture }
-import ./plain
 import ./shorthand { at, change, closed, closing, dungeon_of, hall, opened, opening, report }
+import ./world { World, expected_report }
 
 fn corridor() -> Dungeon { dungeon_of("..#..", [(7, at(0)), (3, at(4))]) }
 
@@ -220,83 +220,7 @@ test "two meet and part at the shorter of their ranges" {
   }
 }
 
-// A slow model of a dungeon, whose views come from the ray tracer.
-type World {
-  picture: Picture,
-  range: Int,
-  order: List<Id> = [],
-  positions: Map<Id, Tile> = Map(),
-  ranges: Map<Id, Int> = Map(),
-}
-
-// Makes the single call for an action, and follows it in the model.
-fn World.call(edit self, edit dungeon: Dungeon, action: Action) fails Refusal {
-  play_singly(edit dungeon, [action])
-  match action {
-    :add(id, tile) => {
-      @positions[id] = tile
-      @ranges[id] = @range
-      @order.push(id)
-    }
-    :move(id, tile) => @positions[id] = tile
-    :remove(id) => {
-      @positions.swap_remove(id)
-      @order.swap_remove(@order.find(id) else panic("she was there"))
-    }
-    :set_door(door, is_open) => @picture.marks[door.y * @picture.width + door.x] = if is_open {
-      '.'
-    } else {
-      '#'
-    }
-    :set_range(id, range) => @ranges[id] = range
-  }
-}
-
 const ids: List<Id> = [Int.min_value(), -1, 0, 2, 5, Int.max_value()]
-
-fn World.views(self) -> Map<Id, List<Tile>> {
-  Map.of(
-    ids,
-    id => (id, @positions.get(id).map(eye => plain.view(@picture, eye, @ranges[id])) else []),
-  )
-}
-
-fn World.is_open(self, tile: Tile) -> Bool {
-  @picture.marks[tile.y * @picture.width + tile.x] != '#'
-}
-
-// Each two who see each other, in order.
-fn World.pairs(self, views: Map<Id, List<Tile>>) -> List<Pair> {
-  ids.flat_map(first => ids.map(second => Pair { first, second })).filter(pair => {
-    pair.first < pair.second
-      and @positions.get(pair.second) is some(tile)
-      and views[pair.first].has(tile)
-      and views[pair.second].has(@positions[pair.first])
-  })
-}
-
-// What the ticket says that a turn reports.
-fn expected_report(was: World, now: World) -> TurnReport {
-  (saw, sees) = (was.views(), now.views())
-  (earlier, later) = (was.pairs(saw), now.pairs(sees))
-  order = now.order + was.order.filter(id => not now.order.has(id))
-  TurnReport {
-    views: order.filter(id => sees[id] != saw[id]).map(id => ViewChange {
-      character: id,
-      entered: sees[id].filter(tile => not saw[id].has(tile)),
-      left: saw[id].filter(tile => not sees[id].has(tile)),
-    }),
-    met: later.filter(pair => not earlier.has(pair)),
-    parted: earlier.filter(pair => not later.has(pair)),
-    doors: now.picture.tiles()
-      .filter(tile => now.is_open(tile) != was.is_open(tile))
-      .map(tile => DoorChange {
-        tile,
-        is_open: now.is_open(tile),
-        witnesses: now.order.filter(id => saw[id].has(tile) or sees[id].has(tile)),
-      }),
-  }
-}
 
 fn random_action(edit rng: random.Rng, spots: [Tile]) -> Action {
   (id, tile) = (ids[rng.below(ids.size)], spots[rng.below(spots.size)])
@@ -312,20 +236,24 @@ fn random_action(edit rng: random.Rng, spots: [Tile]) -> Action {
 // **A turn happens whole or not at all,** and its report is exact.
 test "a turn does what single calls would, and reports what the model says" (seed: u32, range: u8) {
   var rng = random.new(seed), world = World { picture: Picture.random(seed), range: range % 12 }
-  picture = copy world.picture
-  var dungeon = Dungeon.new(picture.width, picture.height, picture.blocking(), world.range)
+  var dungeon = world.empty_dungeon()
 
   // With only a few tiles in play, the actions of a turn get in each other's way.
-  tiles = picture.tiles()
+  tiles = world.picture.tiles()
   spots = List.filled_by(2 + rng.below(14), _ => tiles[rng.below(tiles.size)]) + [at(-1)]
   for _ in 0..8 {
     var next = copy world, singly = copy dungeon, actions = List<Action>(), refusal: Refusal? = none
     for _ in 0..rng.below(20) {
       action = random_action(edit rng, spots)
-      next.call(edit singly, action) catch Refusal { problem, .. } {
+      if next.objection(action) is some(problem) {
+        expect play_singly(edit singly, [action]) fails actual and actual.problem == problem
+
         // Most bad actions are left out, or hardly any long turn would be played.
         if rng.below(16) > 0 { continue }
         if refusal is none { refusal = Refusal { problem, place: actions.size } }
+      } else {
+        play_singly(edit singly, [action])
+        next.follow(action)
       }
 
       actions.push(action)
