@@ -39,6 +39,8 @@ test "a map or a range that makes no sense is refused" {
   expect Dungeon.new(1, 1, [0], each(-1, 1 << 31)) fails :bad_range
 }
 
+test "a bad size is refused before a bad range" { expect Dungeon.new(0, 1, [], -1) fails :bad_size }
+
 // **A refused call changes nothing.**
 test "a bad id or tile is refused" {
   var dungeon = dungeon_of("@#g")

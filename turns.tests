@@ -29,6 +29,33 @@ test "nothing that happens partway through a turn is seen" {
     == report(views: [change(7, gains: [3, 4], loses: [0, 1])], met: [(3, 7)])
 }
 
+test "two who swap sides don't meet, though they share a tile partway through" {
+  var dungeon = dungeon_of("..#..", [(1, at(0)), (2, at(4))])
+  expect dungeon.play([:move(1, at(4)), :move(2, at(0))]) == report(views: [
+    change(1, gains: [3, 4], loses: [0, 1]),
+    change(2, gains: [0, 1], loses: [3, 4]),
+  ])
+}
+
+test "a turn doesn't report what a single call did before it" {
+  var dungeon = dungeon_of("..#..", [(1, at(0)), (2, at(4))])
+  _ = dungeon.set_door(at(2), true)
+  expect dungeon.play([]) == report()
+  expect dungeon.play([closing(2)])
+    == report(
+      views: [change(1, loses: [3, 4]), change(2, loses: [0, 1])],
+      parted: [(1, 2)],
+      doors: [closed(2, [1, 2])],
+    )
+}
+
+test "only a turn reports a door that stays in view, and only if it moves" {
+  var dungeon = dungeon_of(".#", [(1, at(0))])
+  expect dungeon.set_door(at(1), true) == []
+  expect dungeon.play([closing(1)]) == report(doors: [closed(1, [1])])
+  expect dungeon.play([closing(1)]) == report()
+}
+
 // **A turn happens whole or not at all.**
 test "a turn is refused at its first bad action, and changes nothing" {
   var dungeon = corridor()
@@ -107,6 +134,55 @@ test "one who's removed and added again is the same character, but comes last" {
       views: [change(5, gains: [3, 4]), change(3, gains: [0, 1]), change(7, gains: [3, 4])],
       met: [(3, 5), (3, 7)],
       doors: [opened(2, [5, 3, 7])],
+    )
+}
+
+test "one who comes and goes within a turn is in no list, but can change the order" {
+  crowd = dungeon_of(".#", [(1, at(0)), (2, at(0)), (3, at(0)), (4, at(0))])
+  departures = report(views: [change(1, loses: [0, 1]), change(2, loses: [0, 1])], parted: [
+    (1, 2),
+    (1, 3),
+    (1, 4),
+    (2, 3),
+    (2, 4),
+  ])
+
+  var visited = copy crowd, unvisited = copy crowd
+  expect visited.play([:add(9, at(0)), :remove(1), :remove(2), :remove(9)]) == departures
+  expect visited.play([opening(1)]) == report(doors: [opened(1, [3, 4])])
+  expect unvisited.play([:remove(1), :remove(2)]) == departures
+  expect unvisited.play([opening(1)]) == report(doors: [opened(1, [4, 3])])
+}
+
+test "doors are reported row by row, whatever order they moved in" {
+  var dungeon = dungeon_of("###\n#.#\n###", [(1, at(1, 1))], range: 1)
+  expect dungeon.play([opening(2, 2), opening(0, 1), opening(2, 0), opening(1, 0)])
+    == report(doors: [
+      DoorChange { tile: at(1, 0), is_open: true, witnesses: [1] },
+      DoorChange { tile: at(2, 0), is_open: true, witnesses: [] },
+      DoorChange { tile: at(0, 1), is_open: true, witnesses: [1] },
+      DoorChange { tile: at(2, 2), is_open: true, witnesses: [] },
+    ])
+}
+
+// **No stale view.**
+test "a door that she can't see parts her from a goblin, and she's its witness" {
+  map = """
+    @.#.....
+    ........
+    .......g
+    """
+
+  var dungeon = dungeon_of(map, range: 99)
+  expect dungeon.sees(1, 2) and dungeon.sees(2, 1) and not dungeon.sees_tile(1, at(5, 1))
+  expect dungeon.play([closing(5, 1)])
+    == report(
+      views: [
+        ViewChange { character: 1, entered: [at(5, 1)], left: [at(7, 2)] },
+        ViewChange { character: 2, entered: [], left: [at(0), at(2), at(3), at(4), at(4, 1)] },
+      ],
+      parted: [(1, 2)],
+      doors: [DoorChange { tile: at(5, 1), is_open: false, witnesses: [1, 2] }],
     )
 }
 
