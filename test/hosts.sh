@@ -21,9 +21,10 @@ $out/memory_tests
 compile demo -O1
 $out/demo | diff hosts/cpp/demo.expected -
 
+# This holds every limit on time.
 compile speed_tests -O2
 $out/speed_tests
 
-# This runs the largest maps and ranges, and checks the speed of turns.
+# This runs the largest maps and ranges, and only prints their times.
 compile bench -O2
 $out/bench

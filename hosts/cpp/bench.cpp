@@ -1,19 +1,12 @@
 // Times steps, doors, ranges and turns through the C++ interface, from a game's size up to far beyond
-// it. It fails if turns are slower than NOTES.md allows.
-#include <algorithm>
-#include <chrono>
+// it. It only prints the times. The limits on them are in speed_tests.cpp.
 #include <cstdio>
 
-#include "level.hpp"
+#include "timing.hpp"
 
 using namespace sightlines;
 
-template <typename Call>
-static double microseconds_each(int count, Call call) {
-  const auto start = std::chrono::steady_clock::now();
-  for (int i = 0; i < count; i++) call(i);
-  return std::chrono::duration<double, std::micro>(std::chrono::steady_clock::now() - start).count() / count;
-}
+constexpr double ms_per_second = 1e3, us_per_second = 1e6;
 
 static void measure(const char *name, Level level, int count, int range, int turns) {
   Dungeon dungeon = level.dungeon(range);
@@ -24,13 +17,14 @@ static void measure(const char *name, Level level, int count, int range, int tur
   }
 
   // Doors go first, since nobody starts in a doorway.
-  const double door = microseconds_each(turns / 10, [&](int) {
+  const double door = us_per_second * seconds_each(turns / 10, [&] {
     const Tile tile = level.doors[level.below(level.doors.size())];
     level[tile] = level.is_open(tile) ? Level::closed_door : Level::open_door;
     dungeon.set_door(tile, level.is_open(tile));
   });
-  const double step = microseconds_each(turns, [&](int turn) {
-    const Id id = turn % count;
+  int turn = 0;
+  const double step = us_per_second * seconds_each(turns, [&] {
+    const Id id = turn++ % count;
     positions[id] = level.random_step(positions[id]);
     dungeon.move(id, positions[id]);
   });
@@ -38,50 +32,12 @@ static void measure(const char *name, Level level, int count, int range, int tur
               level.height, count, range, step, door);
 }
 
-struct TurnTimes {
-  double singly = 1e18, all_step = 1e18, one_steps = 1e18, one_door = 1e18;
-};
-
-// Times turns among 10,000 characters with a range of 12. Each time is the best of several rounds, so
-// that a busy machine doesn't count.
-static TurnTimes measure_turns(const char *name, Level level) {
-  constexpr Id count = 10'000;
-  Dungeon dungeon = level.dungeon(12), singly = level.dungeon(12);
-  std::vector<Tile> positions;
-  for (Id id = 0; id < count; id++) {
-    positions.push_back(level.random_floor());
-    dungeon.add(id, positions[id]);
-    singly.add(id, positions[id]);
-  }
-
-  const auto step = [&](Id id) { return Action::move(id, positions[id] = level.random_step(positions[id])); };
-  const auto time = [](double &best, int times, auto call) { best = std::min(best, microseconds_each(times, call)); };
-  TurnTimes times;
-
-  // Doors go first, since nobody starts in a doorway.
-  for (int round = 0; round < 10; round++) {
-    time(times.one_door, 20, [&](int) {
-      const Tile tile = level.doors[level.below(level.doors.size())];
-      level[tile] = level.is_open(tile) ? Level::closed_door : Level::open_door;
-      dungeon.play({Action::set_door(tile, level.is_open(tile))});
-    });
-  }
-  for (Tile door : level.doors) singly.set_door(door, level.is_open(door));
-
-  for (int round = 0; round < 10; round++) {
-    std::vector<Action> steps;
-    for (Id id = 0; id < count; id++) steps.push_back(step(id));
-    time(times.singly, 1, [&](int) {
-      for (const Action &action : steps) singly.move(action.character, action.tile);
-    });
-    time(times.all_step, 1, [&](int) { dungeon.play(steps); });
-    time(times.one_steps, 20, [&](int) { dungeon.play({step(level.below(count))}); });
-  }
-
+static void measure_turns(const char *name, const Level &level) {
+  const TurnTimes times = time_turns(level);
   std::printf("%-6s %4d x %-4d turns: %.1f ms if all step (%.1f ms as single calls), %.0f us a step, %.0f us a door\n",
-              name, level.width, level.height, times.all_step / 1000, times.singly / 1000, times.one_steps,
-              times.one_door);
-  return times;
+              name, level.width, level.height, ms_per_second * times.all_step.seconds,
+              ms_per_second * times.all_step_singly.seconds, us_per_second * times.one_steps.seconds,
+              us_per_second * times.one_door.seconds);
 }
 
 // Takes away everything but the doors and the outer wall, so that views are as large as they get.
@@ -115,7 +71,7 @@ static void measure_corridor(const char *name, bool is_crossed) {
   Dungeon dungeon(side, side, blocking, side);
   const std::size_t seen = dungeon.add(0, {middle, middle}).entered.size();
   // A move works out the view afresh, even if it's to the same tile.
-  const double step = microseconds_each(20, [&](int) { dungeon.move(0, {middle, middle}); });
+  const double step = us_per_second * seconds_each(20, [&] { dungeon.move(0, {middle, middle}); });
   std::printf("%-6s %4d x %-4d %5zu tiles in view:          %9.1f us a step\n", name, side, side, seen, step);
 }
 
@@ -123,7 +79,7 @@ static void measure_corridor(const char *name, bool is_crossed) {
 static void measure_range(const char *name, const Level &level) {
   Dungeon dungeon = level.dungeon(12);
   dungeon.add(0, {level.width / 2, level.height / 2});
-  const double both = microseconds_each(10, [&](int) {
+  const double both = us_per_second * seconds_each(10, [&] {
     dungeon.set_range(0, INT32_MAX);
     dungeon.play({Action::set_range(0, 0)});
   });
@@ -140,11 +96,7 @@ int main() {
   measure_corridor("hall", false);
   measure_corridor("cross", true);
 
-  const TurnTimes times = measure_turns("rooms", Level(1001, 1001, 1));
-  if (times.all_step > 3 * times.singly || times.one_steps >= 500) {
-    std::fputs("Turns are too slow.\n", stderr);
-    return 1;
-  }
+  measure_turns("rooms", Level(1001, 1001, 1));
   measure_turns("rooms", Level(100'001, 11, 1));
   measure_turns("rooms", Level(201, 201, 1));
 }

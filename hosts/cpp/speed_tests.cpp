@@ -1,30 +1,25 @@
-// Tests that a call's time grows only with the work that it has to do.
+// Tests that a call's time grows only with the work that it has to do. Every limit on time is here.
 #include <algorithm>
-#include <chrono>
 #include <map>
 
 #include "expect.hpp"
-#include "level.hpp"
+#include "timing.hpp"
 
 using Actions = std::vector<Action>;
 
 constexpr Id crowd = 10'000;
 
-// Keeps the best of several times, so that a busy machine doesn't count.
-struct Best {
-  double seconds = 1e18;
-
-  template <typename Call>
-  void time(Call call) {
-    const auto start = std::chrono::steady_clock::now();
-    call();
-    seconds = std::min(seconds, std::chrono::duration<double>(std::chrono::steady_clock::now() - start).count());
-  }
-};
-
 static Actions operator+(Actions first, const Actions &second) {
   first.insert(first.end(), second.begin(), second.end());
   return first;
+}
+
+static void turns_of_steps_are_quick() {
+  const TurnTimes times = time_turns(Level(1001, 1001, 1));
+  std::printf("Steps: %.5f s for one, and for all %.3f s as a turn and %.3f s as single calls\n",
+              times.one_steps.seconds, times.all_step.seconds, times.all_step_singly.seconds);
+  EXPECT(times.one_steps.seconds < 0.0005);
+  EXPECT(times.all_step.seconds <= 3 * times.all_step_singly.seconds);
 }
 
 static void one_turn_lays_out_a_level_and_fills_it() {
@@ -170,8 +165,37 @@ static void a_view_ends_where_its_light_does() {
   EXPECT(time_steps_in_a_sealed_cell(INT32_MAX) <= 10 * time_steps_in_a_sealed_cell(12));
 }
 
+// Times a door that's walled in, on a map of scattered pillars.
+static double time_an_unlit_door(unsigned pillars_percent, int range) {
+  constexpr int side = 201;
+  std::mt19937 random(1);
+  std::vector<std::uint8_t> blocking(side * side);
+  for (auto &tile : blocking) tile = random() % 100 < pillars_percent;
+  blocking[1] = blocking[side] = blocking[side + 1] = 1;
+
+  Dungeon dungeon(side, side, blocking, range);
+  for (Id id = 0; id < 200; id++) {
+    const Tile tile{id % 20 * 10 + 5, id / 20 * 20 + 10};
+    if (!blocking[tile.y * side + tile.x]) dungeon.add(id, tile);
+  }
+
+  Best door;
+  for (int turn = 0; turn < 200; turn++) door.time([&] { EXPECT(dungeon.set_door({0, 0}, turn % 2).empty()); });
+  return door.seconds;
+}
+
+// An open field has the most tiles in sight, and pillars have the most that are only grazed.
+static void an_unlit_door_is_quick_however_far_they_see() {
+  for (unsigned percent : {0, 2, 10, 30}) {
+    const double nearsighted = time_an_unlit_door(percent, 1);
+    for (int range : {30, 100, INT32_MAX}) EXPECT(time_an_unlit_door(percent, range) < 20 * nearsighted);
+  }
+}
+
 int main() {
   a_view_ends_where_its_light_does();
+  an_unlit_door_is_quick_however_far_they_see();
+  turns_of_steps_are_quick();
   for (Doors doors : {among_them, beside_them, below_them, just_the_gate}) {
     for (Deed deed : {stay, arrive, leave, squint, visit_the_gate}) {
       for (bool is_opening : {false, true}) {

@@ -1,6 +1,5 @@
 // Tests the built library through its C++ interface.
 #include <algorithm>
-#include <chrono>
 #include <cstdio>
 #include <map>
 #include <set>
@@ -281,38 +280,6 @@ static void an_engine_can_follow_turns_by_their_reports(unsigned seed, int range
   }
 }
 
-// Times a door that's walled in, on a map of scattered pillars. It takes the best of many tries, so
-// that a busy machine doesn't count.
-static auto time_an_unlit_door(unsigned pillars_percent, int range) {
-  constexpr int side = 201;
-  std::mt19937 random(1);
-  std::vector<std::uint8_t> blocking(side * side);
-  for (auto &tile : blocking) tile = random() % 100 < pillars_percent;
-  blocking[1] = blocking[side] = blocking[side + 1] = 1;
-
-  Dungeon dungeon(side, side, blocking, range);
-  for (Id id = 0; id < 200; id++) {
-    const Tile tile{id % 20 * 10 + 5, id / 20 * 20 + 10};
-    if (!blocking[tile.y * side + tile.x]) dungeon.add(id, tile);
-  }
-
-  auto best = std::chrono::steady_clock::duration::max();
-  for (int turn = 0; turn < 200; turn++) {
-    const auto start = std::chrono::steady_clock::now();
-    EXPECT(dungeon.set_door({0, 0}, turn % 2).empty());
-    best = std::min(best, std::chrono::steady_clock::now() - start);
-  }
-  return best;
-}
-
-// An open field has the most tiles in sight, and pillars have the most that are only grazed.
-static void an_unlit_door_is_quick_however_far_they_see() {
-  for (unsigned percent : {0, 2, 10, 30}) {
-    const auto nearsighted = time_an_unlit_door(percent, 1);
-    for (int range : {30, 100, INT32_MAX}) EXPECT(time_an_unlit_door(percent, range) < 20 * nearsighted);
-  }
-}
-
 static void threads_can_read_one_dungeon_at_once() {
   Level level(45, 25, 1);
   Dungeon dungeon = level.dungeon(12);
@@ -347,7 +314,6 @@ int main() {
     for (int range : {3, 12, INT32_MAX}) a_long_game_stays_fresh_and_fair(seed, range);
     for (int range : {3, 12, INT32_MAX}) an_engine_can_follow_turns_by_their_reports(seed, range);
   }
-  an_unlit_door_is_quick_however_far_they_see();
   threads_can_read_one_dungeon_at_once();
   threads_can_each_play_their_own_game();
   std::puts("The C++ tests passed.");
