@@ -9,9 +9,8 @@ using Actions = std::vector<Action>;
 
 constexpr Id crowd = 10'000;
 
-static Actions operator+(Actions first, const Actions &second) {
-  first.insert(first.end(), second.begin(), second.end());
-  return first;
+static void operator+=(Actions &actions, const Actions &more) {
+  actions.insert(actions.end(), more.begin(), more.end());
 }
 
 static void turns_of_steps_are_quick() {
@@ -31,7 +30,8 @@ static void one_turn_lays_out_a_level_and_fills_it() {
     }
   }
   for (Id id = 0; id < crowd; id++) arrivals.push_back(Action::add(id, level.random_floor()));
-  const Actions both = layout + arrivals;
+  Actions both = layout;
+  both += arrivals;
 
   const std::vector<std::uint8_t> solid(1001 * 1001, 1);
   Best one_turn, two_turns;
@@ -83,60 +83,114 @@ static void closing_tiles_that_nobody_sees_is_quick() {
   EXPECT(turn.seconds < 0.3);
 }
 
-// For the next test, the characters live on the even rows of 300 by 200 tiles, in a corner of the map.
+// The next test mixes doors and characters in many ways. Its characters live on the even rows of 300 by
+// 200 tiles, in a corner of the map, and there are three doors for each of them.
+namespace mixes {
+
 constexpr int side = 600, doors_each = 3;
 constexpr Tile gate{side - 1, side - 1};
 
 static Tile home_of(Id id) { return {id % 100 * 3, id / 100 * 2}; }
 
-enum Doors { among_them, beside_them, below_them, just_the_gate };
-enum Deed { stay, arrive, leave, squint, visit_the_gate };
+// Where the nth door is.
+struct Site {
+  const char *name;
+  Tile (*door)(int n);
+};
 
-static Tile door_at(Doors doors, int at) {
-  if (doors == among_them) return {at % 300, at / 300 * 2 + 1};
-  if (doors == beside_them) return {400 + at % 150, at / 150};
-  return doors == below_them ? Tile{at % 300, 400 + at / 300} : gate;
-}
+static const Site sites[] = {
+    {"among them", [](int n) { return Tile{n % 300, n / 300 * 2 + 1}; }},
+    {"beside them", [](int n) { return Tile{400 + n % 150, n / 150}; }},
+    {"below them", [](int n) { return Tile{n % 300, 400 + n / 300}; }},
+    {"all at the gate", [](int) { return gate; }},
+};
 
-static Actions actions_of(Deed deed, Id id) {
-  if (deed == arrive) return {Action::add(id, home_of(id))};
-  if (deed == leave) return {Action::remove(id)};
-  if (deed == squint) return {Action::set_range(id, 1)};
-  return deed == visit_the_gate ? Actions{Action::move(id, gate), Action::move(id, home_of(id))} : Actions{};
-}
+// What each character does.
+struct Deed {
+  const char *name;
+  bool starts_at_home;
+  Actions (*actions)(Id id);
+};
 
-// A turn should cost about what its doors do with nobody there, plus what its characters do with no
-// doors. Any work for each pair of a door and a character would take many times that.
-static void doors_and_characters_add_up(Doors doors, bool is_opening, Deed deed, int batch) {
-  std::vector<std::uint8_t> blocking(side * side);
-  Actions just_doors, arrivals, mixed;
-  for (Id first = 0; first < crowd; first += batch) {
-    for (Id id = first; id < first + batch; id++) {
-      arrivals.push_back(Action::add(id, home_of(id)));
-      mixed = std::move(mixed) + actions_of(deed, id);
+static const Deed deeds[] = {
+    {"stay", true, [](Id) { return Actions{}; }},
+    {"arrive", false, [](Id id) { return Actions{Action::add(id, home_of(id))}; }},
+    {"leave", true, [](Id id) { return Actions{Action::remove(id)}; }},
+    {"squint", true, [](Id id) { return Actions{Action::set_range(id, 1)}; }},
+    {"visit the gate", true, [](Id id) { return Actions{Action::move(id, gate), Action::move(id, home_of(id))}; }},
+};
+
+struct Mix {
+  Site site;
+  Deed deed;
+  bool is_opening;
+  Id batch;  // How many characters act before their doors move.
+
+  // Each door starts the other way from how it ends, except the gate, which starts and ends open.
+  std::vector<std::uint8_t> blocking() const {
+    std::vector<std::uint8_t> tiles(side * side);
+    for (int n = 0; n < crowd * doors_each; n++) {
+      const Tile door = site.door(n);
+      tiles[door.y * side + door.x] = is_opening && door != gate;
     }
-    for (int at = first * doors_each; at < (first + batch) * doors_each; at++) {
-      const Tile door = door_at(doors, at);
-      blocking[door.y * side + door.x] = is_opening && door != gate;
-      const Actions swing = door == gate ? Actions{Action::close_door(gate), Action::open_door(gate)}
-                                         : Actions{Action::set_door(door, is_opening)};
-      just_doors = std::move(just_doors) + swing;
-      mixed = std::move(mixed) + swing;
-    }
+    return tiles;
   }
+
+  // Moves the doors of the characters from `first` up to `end`.
+  Actions door_actions(Id first, Id end) const {
+    Actions actions;
+    for (int n = first * doors_each; n < end * doors_each; n++) {
+      const Tile door = site.door(n);
+      actions += door == gate ? Actions{Action::close_door(gate), Action::open_door(gate)}
+                              : Actions{Action::set_door(door, is_opening)};
+    }
+    return actions;
+  }
+
+  Actions whole_turn() const {
+    Actions actions;
+    for (Id first = 0; first < crowd; first += batch) {
+      for (Id id = first; id < first + batch; id++) actions += deed.actions(id);
+      actions += door_actions(first, first + batch);
+    }
+    return actions;
+  }
+};
+
+// A turn should cost about what its doors do with nobody there, plus what adding its characters does
+// with no doors. Any work for each pair of a door and a character would take many times that.
+static void expect_to_add_up(const Mix &mix) {
+  const std::vector<std::uint8_t> blocking = mix.blocking();
+  const auto new_dungeon = [&] { return Dungeon(side, side, blocking, 2); };
+  const Actions just_doors = mix.door_actions(0, crowd), whole_turn = mix.whole_turn();
+  Actions arrivals;
+  for (Id id = 0; id < crowd; id++) arrivals.push_back(Action::add(id, home_of(id)));
 
   Best apart, together;
   for (int round = 0; round < 5; round++) {
-    Dungeon empty(side, side, blocking, 2), still(side, side, blocking, 2), busy(side, side, blocking, 2);
-    if (deed != arrive) busy.play(arrivals);
-    apart.time([&] { empty.play(just_doors), still.play(arrivals); });
-    together.time([&] { busy.play(mixed); });
+    Dungeon for_doors = new_dungeon(), for_characters = new_dungeon(), for_both = new_dungeon();
+    if (mix.deed.starts_at_home) for_both.play(arrivals);
+    apart.time([&] { for_doors.play(just_doors), for_characters.play(arrivals); });
+    together.time([&] { for_both.play(whole_turn); });
     if (together.seconds <= 4 * apart.seconds) return;
   }
 
-  std::fprintf(stderr, "Doors %d, opening %d, deed %d, in batches of %d: %.3f s together and %.3f s apart\n", doors,
-               is_opening, deed, batch, together.seconds, apart.seconds);
+  std::fprintf(stderr, "Characters %s in batches of %d, while doors %s %s: %.3f s together and %.3f s apart\n",
+               mix.deed.name, int(mix.batch), mix.is_opening ? "open" : "close", mix.site.name, together.seconds,
+               apart.seconds);
   std::exit(1);
+}
+
+}  // namespace mixes
+
+static void doors_and_characters_add_up() {
+  for (const mixes::Site &site : mixes::sites) {
+    for (const mixes::Deed &deed : mixes::deeds) {
+      for (bool is_opening : {false, true}) {
+        for (Id batch : {Id{1}, crowd}) mixes::expect_to_add_up({site, deed, is_opening, batch});
+      }
+    }
+  }
 }
 
 static double time_steps_in_a_sealed_cell(int range) {
@@ -196,13 +250,7 @@ int main() {
   a_view_ends_where_its_light_does();
   an_unlit_door_is_quick_however_far_they_see();
   turns_of_steps_are_quick();
-  for (Doors doors : {among_them, beside_them, below_them, just_the_gate}) {
-    for (Deed deed : {stay, arrive, leave, squint, visit_the_gate}) {
-      for (bool is_opening : {false, true}) {
-        for (int batch : {1, int{crowd}}) doors_and_characters_add_up(doors, is_opening, deed, batch);
-      }
-    }
-  }
+  doors_and_characters_add_up();
   closing_tiles_that_nobody_sees_is_quick();
   one_turn_lays_out_a_level_and_fills_it();
   std::puts("The speed tests passed.");
