@@ -2,7 +2,7 @@
 
 part of sightlines
 
-// What takes the place of some of the characters. An entry of none takes one off the map.
+// What replaces some of the characters. An entry of none takes one off the map.
 type Patch = Map<Id, Character?>
 
 // A character as she would be after a patch.
@@ -10,7 +10,7 @@ fn patched(patch: Patch, characters: Map<Id, Character>, id: Id) -> read Charact
   if patch.get(id) is some(entry) { entry } else { characters.get(id) }
 }
 
-// Applies the patch that some actions led to, and returns the one that leads back.
+// Applies the patch that some actions led to, and returns the one that undoes it.
 fn apply(edit characters: Map<Id, Character>, take patch: Patch, actions: [Action]) -> Patch {
   proved require every id: Id {
     if is_named(id, actions) { patch.has(id) }
@@ -38,8 +38,7 @@ fn apply(edit characters: Map<Id, Character>, take patch: Patch, actions: [Actio
   undo
 }
 
-// Returns the characters that a patch replaces, and leaves stand-ins to keep their places in the
-// order.
+// Returns the characters that a patch replaces, and leaves stand-ins to keep the order.
 fn take_out(edit characters: Map<Id, Character>, patch: Patch) -> Patch {
   claim characters.keys() == (old characters).keys()
   claim every id: Id {
@@ -104,7 +103,7 @@ fn reorder(edit characters: Map<Id, Character>, actions: [Action]) {
   }
 }
 
-// Puts a patch's characters in the places of their stand-ins.
+// Replaces the stand-ins with a patch's characters.
 fn put_in(edit characters: Map<Id, Character>, take patch: Patch) {
   proved require every id, entry in patch { characters.has(id) == (entry is not none) }
   claim characters.keys() == (old characters).keys()

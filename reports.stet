@@ -13,9 +13,9 @@ fn view_changes(characters: Map<Id, Character>, undo: Patch, order: [Id]) -> Lis
   for at, id in order {
     invariant lists_differences(changes, characters, undo, order[..at])
     invariant follow_roster(changes, order)
-      and every change in changes { place_in(order, change.character) < at }
+      and every change in changes { index_in(order, change.character) < at }
 
-    prove place_in(order, id) == at
+    prove index_in(order, id) == at
     earlier = undo.get(id) else continue
     change = ViewChange {
       character: id,
@@ -41,10 +41,16 @@ fn seen_only_by(one: read Character?, other: read Character?) -> List<Tile> {
   if other is some(rival) { viewer.view.without(rival.view) } else { viewer.view.list() }
 }
 
-// The pairs who see each other now, and wouldn't after a patch. One of each has to be in the patch,
-// and sight is mutual, so it's enough for everyone to look for those who are.
-fn pairs_parted_by(patch: Patch, characters: Map<Id, Character>) -> List<Pair> {
-  claim every pair: Pair { result.has(pair) == finds_parting(patch, characters, pair) }
+// The pairs who see each other as things stand, and wouldn't with a patch. For a turn's patch those
+// are the ones who part, and for the patch that undoes it, the ones who have met.
+//
+// One of each pair has to be in the patch, and sight is mutual, so it's enough for everyone to look
+// for those who are.
+fn pairs_in_sight_only_without(patch: Patch, characters: Map<Id, Character>) -> List<Pair> {
+  claim every pair: Pair {
+    result.has(pair) == is_in_sight_only_without(patch, characters, pair)
+  }
+
   claim is_ascending(result)
 
   (tiles, others) = locate(patch, characters)
@@ -54,15 +60,15 @@ fn pairs_parted_by(patch: Patch, characters: Map<Id, Character>) -> List<Pair> {
       pairs.has(pair)
         == (pair.first < pair.second
           and ((not _rest.has(pair.first)
-              and loses_sight(patch, characters, pair.first, pair.second))
+              and sees_only_without(patch, characters, pair.first, pair.second))
             or (not _rest.has(pair.second)
-              and loses_sight(patch, characters, pair.second, pair.first))))
+              and sees_only_without(patch, characters, pair.second, pair.first))))
     }
 
     spec earlier = pairs
     found = character.view.find_in(tiles)
     prove every other: Id {
-      if loses_sight(patch, characters, id, other) {
+      if sees_only_without(patch, characters, id, other) {
         any at in found { others[at] == other }
       }
     }
@@ -100,7 +106,7 @@ fn Pair.of(one: Id, other: Id) -> Pair { Pair { first: min(one, other), second: 
 
 // Where the characters that a patch replaces are standing, row by row, and who each of them is.
 fn locate(patch: Patch, characters: Map<Id, Character>) -> (List<Tile>, List<Id>) {
-  claim result.0.size == result.1.size and never_goes_back(result.0)
+  claim result.0.size == result.1.size and is_row_by_row_allowing_repeats(result.0)
   claim every at, id in result.1 { characters.get(id)?.position == result.0[at] }
   claim every id: Id { result.1.has(id) == (patch.has(id) and characters.has(id)) }
 
@@ -121,7 +127,7 @@ fn door_changes(
   map: Grid,
   doors: [Tile],
 ) -> List<DoorChange> {
-  proved require never_goes_back(doors)
+  proved require is_row_by_row_allowing_repeats(doors)
   claim lists_witnesses(result, characters, undo, map, doors, characters.keys())
 
   var changes = doors.map(tile => DoorChange { tile, is_open: map.is_open(tile), witnesses: [] })
@@ -144,7 +150,7 @@ fn door_changes(
 
 // The indexes of the doors that she saw before or sees now, once each.
 fn doors_witnessed(earlier: read Character?, now: Character, doors: [Tile]) -> List<Size> {
-  proved require never_goes_back(doors)
+  proved require is_row_by_row_allowing_repeats(doors)
   claim every at: Size {
     result.has(at)
       == (at < doors.size and (has_sight_of(earlier, doors[at]) or now.view.has(doors[at])))
@@ -157,16 +163,16 @@ fn doors_witnessed(earlier: read Character?, now: Character, doors: [Tile]) -> L
   seen + was.view.find_in(doors).filter(at => not now.view.has(doors[at]))
 }
 
-fn add_witness(edit changes: [DoorChange], places: [Size], id: Id) {
-  proved require places.all_distinct(at => at) and every at in places { at < changes.size }
+fn add_witness(edit changes: [DoorChange], indexes: [Size], id: Id) {
+  proved require indexes.all_distinct(at => at) and every at in indexes { at < changes.size }
   claim every at, change in changes {
     was = (old changes)[at]
     change.tile == was.tile
       and change.is_open == was.is_open
-      and change.witnesses == if places.has(at) { was.witnesses + [id] } else { was.witnesses }
+      and change.witnesses == if indexes.has(at) { was.witnesses + [id] } else { was.witnesses }
   }
 
-  for at in places { changes[at].witnesses.push(id) }
+  for at in indexes { changes[at].witnesses.push(id) }
 }
 
 fn has_sight_of(character: read Character?, tile: Tile) -> Bool {

@@ -10,7 +10,7 @@ part turns, draft, patch, reports, replay, proofs/sightlines, proofs/singly, pro
 import ./grid { Grid }
 import ./shadowcast { Range }
 import ./sight
-import ./view { View, is_row_by_row, never_goes_back }
+import ./view { View, is_row_by_row, is_row_by_row_allowing_repeats }
 
 pub type Tile = grid.Tile
 
@@ -71,8 +71,9 @@ spec fn Dungeon.sees_tile_of(self, viewer: Id, target: Id) -> Bool {
   @position_of(target) is some(tile) and @is_visible(viewer, tile)
 }
 
-// Whether one character should see another. The shorter of their two ranges decides.
-spec fn Dungeon.has_in_view(self, viewer: Id, target: Id) -> Bool {
+// Whether two characters should see each other. The shorter of their ranges decides. This only
+// looks from the viewer's side, so that it takes a proof to swap the two.
+spec fn Dungeon.see_each_other(self, viewer: Id, target: Id) -> Bool {
   @characters.get(viewer) is some(a)
     and @characters.get(target) is some(b)
     and sight.is_visible(@grid, a.position, min(a.range, b.range), b.position)
@@ -83,7 +84,7 @@ spec fn Dungeon.is_on_map(self, tile: Tile) -> Bool {
 }
 
 // Whether a character is now at `position`, and everyone else is where they were.
-spec fn Dungeon.has_placed(self, was: Dungeon, id: Id, position: Tile?) -> Bool {
+spec fn Dungeon.has_given_position(self, was: Dungeon, id: Id, position: Tile?) -> Bool {
   every other: Id {
     @position_of(other) == if other == id { position } else { was.position_of(other) }
   }
@@ -114,12 +115,12 @@ spec fn follow_roster(changes: [ViewChange], roster: [Id]) -> Bool {
 
   every j in 0..changes.size {
     every i in 0..j {
-      place_in(roster, changes[i].character) < place_in(roster, changes[j].character)
+      index_in(roster, changes[i].character) < index_in(roster, changes[j].character)
     }
   }
 }
 
-spec fn place_in(roster: [Id], id: Id) -> Int { roster.find(id) else roster.size }
+spec fn index_in(roster: [Id], id: Id) -> Int { roster.find(id) else roster.size }
 
 // Whether there's one exact report for each view that changed, and none for any other.
 spec fn reports_all(changes: [ViewChange], was: Dungeon, now: Dungeon) -> Bool {
@@ -175,7 +176,7 @@ export fn Dungeon.add(edit self, id: Id, position: Tile) -> ViewChange fails Pro
 
   claim if fails { identical(self, old self) }
   claim if succeeds {
-    @has_placed(old self, id, position)
+    @has_given_position(old self, id, position)
       and result.character == id
       and result.is_exact(old self, self)
   }
@@ -211,7 +212,7 @@ export fn Dungeon.move(edit self, id: Id, position: Tile) -> ViewChange fails Pr
 
   claim if fails { identical(self, old self) }
   claim if succeeds {
-    @has_placed(old self, id, position)
+    @has_given_position(old self, id, position)
       and result.character == id
       and result.is_exact(old self, self)
   }
@@ -222,7 +223,7 @@ export fn Dungeon.move(edit self, id: Id, position: Tile) -> ViewChange fails Pr
   check_standing_room(@grid, position)
 
   character.position = position
-  character.look(id, @grid)
+  character.refresh_view(id, @grid)
 }
 
 // Sets how far a character sees, until it's set again or she's removed. No other view changes.
@@ -247,7 +248,7 @@ export fn Dungeon.set_range(edit self, id: Id, range: Int) -> ViewChange fails P
 
   edit character = @characters.get(id) else fail :unknown_character
   character.range = Range.of(range) else fail :bad_range
-  character.look(id, @grid)
+  character.refresh_view(id, @grid)
 }
 
 // Takes a character off the map. Her whole view is reported as having left.
@@ -255,14 +256,16 @@ export fn Dungeon.remove(edit self, id: Id) -> ViewChange fails Problem {
   claim if (old @characters).has(id) { succeeds } else { fails :unknown_character }
   claim if fails { identical(self, old self) }
   claim if succeeds {
-    @has_placed(old self, id, none) and result.character == id and result.is_exact(old self, self)
+    @has_given_position(old self, id, none)
+      and result.character == id
+      and result.is_exact(old self, self)
   }
 
   claim if succeeds { result.is_in_order() }
 
   claim if succeeds { @has_given_range(old self, id, none) }
 
-  // The last one moves into the gap, and the rest keep their places.
+  // The last one moves into the gap, and the rest keep their indexes.
   spec was = (old self).roster()
   claim if succeeds {
     @roster().size == was.size - 1 and every at, other in @roster() {
@@ -361,11 +364,11 @@ export fn Dungeon.sees(self, viewer: Id, target: Id) -> Bool fails Problem {
     fails :unknown_character
   }
 
-  claim if succeeds { result == @has_in_view(viewer, target) }
+  claim if succeeds { result == @see_each_other(viewer, target) }
   claim shadowcast.cast never called
 
   // **No unfair ambush.**
-  claim if succeeds { result == @has_in_view(target, viewer) }
+  claim if succeeds { result == @see_each_other(target, viewer) }
   claim if succeeds {
     result == (@sees_tile_of(viewer, target) and @sees_tile_of(target, viewer))
   }
@@ -379,21 +382,21 @@ export fn Dungeon.in_sight_of(self, id: Id) -> List<Id> fails Problem {
   claim if @characters.has(id) { succeeds } else { fails :unknown_character }
   claim if succeeds {
     every other: Id {
-      result.has(other) == (other != id and @has_in_view(id, other))
+      result.has(other) == (other != id and @see_each_other(id, other))
     }
   }
 
   // **No unfair ambush.**
   claim if succeeds {
     every other: Id {
-      result.has(other) == (other != id and @has_in_view(other, id))
+      result.has(other) == (other != id and @see_each_other(other, id))
     }
   }
 
   // Each is listed once, in the roster's order.
   claim if succeeds { result.all_distinct(other => other) }
   claim if succeeds {
-    result == @roster().filter(other => other != id and @has_in_view(id, other))
+    result == @roster().filter(other => other != id and @see_each_other(id, other))
   }
 
   claim shadowcast.cast never called
@@ -404,7 +407,7 @@ export fn Dungeon.in_sight_of(self, id: Id) -> List<Id> fails Problem {
   var ids = List<Id>()
   for other, character in @characters {
     // Their stored views give the same answer as the map does.
-    prove viewer.sees(character) == @has_in_view(id, other)
+    prove viewer.sees(character) == @see_each_other(id, other)
     if viewer.sees(character) and other != id { ids.push(other) }
   }
 
@@ -468,7 +471,7 @@ fn refresh_views(edit characters: Map<Id, Character>, map: Grid, door: Tile) -> 
 
     if not character.view.depends_on(door) { continue }
 
-    change = character.look(id, map)
+    change = character.refresh_view(id, map)
     prove change.leads((old characters)[id].view, character.view)
     if not change.is_empty() { changes.push(change) }
   }
@@ -483,7 +486,7 @@ fn Character.sees(self, other: Character) -> Bool {
 }
 
 // Works out the view afresh, and returns how it changed.
-fn Character.look(edit self, id: Id, map: Grid) -> ViewChange {
+fn Character.refresh_view(edit self, id: Id, map: Grid) -> ViewChange {
   require map.contains(@position)
   claim @position == old @position
     and @range == old @range

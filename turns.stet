@@ -49,8 +49,8 @@ spec fn lists_meetings(pairs: [Pair], was: Dungeon, now: Dungeon) -> Bool {
   is_ascending(pairs) and every pair: Pair {
     pairs.has(pair)
       == (pair.first < pair.second
-        and now.has_in_view(pair.first, pair.second)
-        and not was.has_in_view(pair.first, pair.second))
+        and now.see_each_other(pair.first, pair.second)
+        and not was.see_each_other(pair.first, pair.second))
   }
 }
 
@@ -61,8 +61,8 @@ spec fn keeps_tally(met: [Pair], parted: [Pair], was: Dungeon, now: Dungeon) -> 
 
   every a: Id {
     every b: Id {
-      tally = Int(was.has_in_view(a, b)) + times_told(met, a, b)
-      a == b or (tally <= 1 and tally - times_told(parted, a, b) == Int(now.has_in_view(a, b)))
+      tally = Int(was.see_each_other(a, b)) + times_told(met, a, b)
+      a == b or (tally <= 1 and tally - times_told(parted, a, b) == Int(now.see_each_other(a, b)))
     }
   }
 }
@@ -133,20 +133,20 @@ export fn Dungeon.play(edit self, actions: [Action]) -> TurnReport fails Refusal
   claim if succeeds { reports_doors(result.doors, old self, self) }
 
   // Each view is worked out at most once, and only if it may have changed.
-  claim never uses shadowcast.cast except [look_for]
-  claim before look_for(_, who, _, _) { not look_for(id: who) called }
-  claim before look_for(_, who, _, _) { (old self).may_need_view(actions, who) }
+  claim never uses shadowcast.cast except [recompute_into]
+  claim before recompute_into(_, who, _, _) { not recompute_into(id: who) called }
+  claim before recompute_into(_, who, _, _) { (old self).may_need_view(actions, who) }
 
   draft = @draft(actions)
   doors = draft.changed_doors(@grid)
   gone = @characters.keys().filter(id => draft.removes(id))
 
   swing(edit @grid, doors)
-  places = places_to_look_from(@characters, draft, doors)
-  proof looks_only_where_needed(old self, actions, draft, doors, places)
-  patch = look_again(places, @grid)
-  proof patch_is_right(old self, draft, doors, @grid, places, patch)
-  parted = pairs_parted_by(patch, @characters)
+  viewpoints = viewpoints_to_recompute(@characters, draft, doors)
+  proof recomputes_only_where_needed(old self, actions, draft, doors, viewpoints)
+  patch = build_patch(viewpoints, @grid)
+  proof patch_is_right(old self, draft, doors, @grid, viewpoints, patch)
+  parted = pairs_in_sight_only_without(patch, @characters)
   spec applied = patch
   undo = apply(edit @characters, patch, actions)
 
@@ -156,7 +156,7 @@ export fn Dungeon.play(edit self, actions: [Action]) -> TurnReport fails Refusal
   proof views_are_right(old self, self, undo, order, views)
 
   // Those who have met are those who would part if the turn were undone.
-  met = pairs_parted_by(undo, @characters)
+  met = pairs_in_sight_only_without(undo, @characters)
   proof pairs_are_right(old self, self, applied, parted)
   proof pairs_are_right(self, old self, undo, met)
   proof tally_is_kept(old self, self, met, parted)
@@ -179,51 +179,57 @@ fn swing(edit map: Grid, doors: [Tile]) {
 }
 
 // How the turn leaves each character whose view may have changed, or none if she's off the map.
-fn places_to_look_from(
+fn viewpoints_to_recompute(
   characters: Map<Id, Character>,
   draft: Draft,
   doors: [Tile],
 ) -> Map<Id, Viewpoint?> {
-  proved require never_goes_back(doors)
-  claim lists_places(result, characters, draft, doors)
+  proved require is_row_by_row_allowing_repeats(doors)
+  claim lists_viewpoints(result, characters, draft, doors)
 
-  var places = copy draft.viewpoints
+  var viewpoints = copy draft.viewpoints
   for id, character in characters {
     invariant every other: Id {
-      places.get(other)
+      viewpoints.get(other)
         == if _rest.has(other) {
           draft.viewpoints.get(other)
         } else {
-          place_to_look_from(characters, draft, doors, other)
+          viewpoint_to_recompute(characters, draft, doors, other)
         }
     }
 
     if character.view.depends_on_any(doors) and not draft.viewpoints.has(id) {
-      places[id] = character.viewpoint()
+      viewpoints[id] = character.viewpoint()
     }
   }
 
-  places
+  viewpoints
 }
 
 // Works out one view for each of these characters who's on the map.
-fn look_again(places: Map<Id, Viewpoint?>, map: Grid) -> Patch {
-  proved require every _, place in places {
-    if place is some(viewpoint) { map.is_open(viewpoint.position) }
+fn build_patch(viewpoints: Map<Id, Viewpoint?>, map: Grid) -> Patch {
+  proved require every _, entry in viewpoints {
+    if entry is some(viewpoint) { map.is_open(viewpoint.position) }
   }
 
-  claim looks_from(result, places, map)
-  claim before look_for(_, who, _, _) { not look_for(id: who) called }
-  claim before look_for(_, who, _, _) { places.get(who) is some(place) and place is not none }
+  claim is_built_from(result, viewpoints, map)
+  claim before recompute_into(_, who, _, _) { not recompute_into(id: who) called }
+  claim before recompute_into(_, who, _, _) {
+    viewpoints.get(who) is some(entry) and entry is not none
+  }
 
   var patch = Patch()
-  for id, place in places {
+  for id, entry in viewpoints {
     invariant every other: Id {
-      if _rest.has(other) { not patch.has(other) } else { has_looked(patch, places, map, other) }
+      if _rest.has(other) {
+        not patch.has(other)
+      } else {
+        has_entry_for(patch, viewpoints, map, other)
+      }
     }
 
-    if place is some(viewpoint) {
-      look_for(edit patch, id, viewpoint, map)
+    if entry is some(viewpoint) {
+      recompute_into(edit patch, id, viewpoint, map)
     } else {
       patch[id] = none
     }
@@ -233,7 +239,7 @@ fn look_again(places: Map<Id, Viewpoint?>, map: Grid) -> Patch {
 }
 
 // All of a turn's views are worked out here, so that its claims can count them for each character.
-fn look_for(edit patch: Patch, id: Id, viewpoint: Viewpoint, map: Grid) {
+fn recompute_into(edit patch: Patch, id: Id, viewpoint: Viewpoint, map: Grid) {
   require map.contains(viewpoint.position)
   claim shadowcast.cast.calls.size <= 1
 

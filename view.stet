@@ -123,6 +123,13 @@ pub spec fn is_row_by_row(tiles: [Tile]) -> Bool {
   }
 }
 
+// Whether a list goes row by row, though it may have repeats.
+pub spec fn is_row_by_row_allowing_repeats(tiles: [Tile]) -> Bool {
+  every j in 0..tiles.size {
+    every i in 0..j { (tiles[i].y, tiles[i].x) <= (tiles[j].y, tiles[j].x) }
+  }
+}
+
 // The tiles that are in sight in this view and not in `other`, row by row.
 pub fn View.without(self, other: View) -> List<Tile> {
   claim every tile: Tile { result.has(tile) == (@has(tile) and not other.has(tile)) }
@@ -153,17 +160,10 @@ pub fn View.list(self) -> List<Tile> {
   @without(View.empty())
 }
 
-// Whether a list goes row by row, though it may have repeats.
-pub spec fn never_goes_back(tiles: [Tile]) -> Bool {
-  every j in 0..tiles.size {
-    every i in 0..j { (tiles[i].y, tiles[i].x) <= (tiles[j].y, tiles[j].x) }
-  }
-}
-
 // The indexes of the tiles that are in sight. It jumps over those outside the view's rectangle, so
 // a long list costs little more than a short one.
 pub fn View.find_in(self, tiles: [Tile]) -> List<Size> {
-  proved require never_goes_back(tiles)
+  proved require is_row_by_row_allowing_repeats(tiles)
   claim every at: Size { result.has(at) == (at < tiles.size and @has(tiles[at])) }
   claim result.all_distinct(at => at)
 
@@ -186,7 +186,7 @@ pub fn View.find_in(self, tiles: [Tile]) -> List<Size> {
 
 // Whether opening or closing any of these tiles could change this view.
 pub fn View.depends_on_any(self, tiles: [Tile]) -> Bool {
-  proved require never_goes_back(tiles)
+  proved require is_row_by_row_allowing_repeats(tiles)
   claim result == any tile in tiles { @depends_on(tile) }
 
   // A few are quicker to try than to search.
@@ -205,7 +205,9 @@ pub fn View.depends_on_any(self, tiles: [Tile]) -> Bool {
 
 // The next index that's worth trying. Any tiles that it jumps over are outside the rectangle.
 fn View.skip_ahead(self, tiles: [Tile], at: Size) -> Size {
-  proved require never_goes_back(tiles) and at < tiles.size and tiles[at].y < @top + @height
+  proved require is_row_by_row_allowing_repeats(tiles)
+    and at < tiles.size
+    and tiles[at].y < @top + @height
   claim at < result <= tiles.size
   claim every skipped in at + 1..result { not @covers(tiles[skipped]) }
 
@@ -216,7 +218,7 @@ fn View.skip_ahead(self, tiles: [Tile], at: Size) -> Size {
 
 // How many tiles come before (x, y), in a list that goes row by row.
 fn count_before(tiles: [Tile], x: Int, y: Int) -> Size {
-  proved require never_goes_back(tiles)
+  proved require is_row_by_row_allowing_repeats(tiles)
   claim result <= tiles.size and every tile in tiles[..result] { (tile.y, tile.x) < (y, x) }
 
   tiles.partition_point(tile => (tile.y, tile.x) < (y, x))

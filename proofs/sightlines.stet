@@ -48,7 +48,7 @@ proof fn changes_are_right(was: Dungeon, now: Dungeon, changes: [ViewChange]) {
 
 proof fn Dungeon.sight_is_mutual(self) {
   claim every a: Id {
-    every b: Id { @has_in_view(a, b) == @has_in_view(b, a) }
+    every b: Id { @see_each_other(a, b) == @see_each_other(b, a) }
   } by {
     if @characters.get(a) is some(one) and @characters.get(b) is some(other) {
       sight.sight_is_mutual(@grid, min(one.range, other.range), one.position, other.position)
@@ -60,7 +60,7 @@ proof fn Dungeon.views_tell_who_sees_whom(self) {
   claim every a: Id {
     every b: Id {
       if @characters.get(a) is some(one) and @characters.get(b) is some(other) {
-        one.sees(other) == @has_in_view(a, b)
+        one.sees(other) == @see_each_other(a, b)
           and one.sees(other) == (@sees_tile_of(a, b) and @sees_tile_of(b, a))
       }
     }

@@ -68,19 +68,19 @@ spec fn lights_any(view: View, doors: [Tile]) -> Bool {
   any door in doors { view.depends_on(door) }
 }
 
-spec fn lists_places(
-  places: Map<Id, Viewpoint?>,
+spec fn lists_viewpoints(
+  viewpoints: Map<Id, Viewpoint?>,
   characters: Map<Id, Character>,
   draft: Draft,
   doors: [Tile],
 ) -> Bool {
   every id: Id {
-    places.get(id) == place_to_look_from(characters, draft, doors, id)
+    viewpoints.get(id) == viewpoint_to_recompute(characters, draft, doors, id)
   }
 }
 
 // It's none for someone whose view can stay as it is.
-spec fn place_to_look_from(
+spec fn viewpoint_to_recompute(
   characters: Map<Id, Character>,
   draft: Draft,
   doors: [Tile],
@@ -97,14 +97,14 @@ spec fn is_sound(character: Character, map: Grid) -> Bool {
     and character.view.is_fresh(map, character.position, character.range)
 }
 
-spec fn looks_from(patch: Patch, places: Map<Id, Viewpoint?>, map: Grid) -> Bool {
-  every id: Id { has_looked(patch, places, map, id) }
+spec fn is_built_from(patch: Patch, viewpoints: Map<Id, Viewpoint?>, map: Grid) -> Bool {
+  every id: Id { has_entry_for(patch, viewpoints, map, id) }
 }
 
-spec fn has_looked(patch: Patch, places: Map<Id, Viewpoint?>, map: Grid, id: Id) -> Bool {
-  patch.has(id) == places.has(id)
-    and if patch.get(id) is some(entry) and places.get(id) is some(place) {
-      entry?.viewpoint() == place and if entry is some(character) { is_sound(character, map) }
+spec fn has_entry_for(patch: Patch, viewpoints: Map<Id, Viewpoint?>, map: Grid, id: Id) -> Bool {
+  patch.has(id) == viewpoints.has(id)
+    and if patch.get(id) is some(entry) and viewpoints.get(id) is some(wanted) {
+      entry?.viewpoint() == wanted and if entry is some(character) { is_sound(character, map) }
     }
 }
 
@@ -114,7 +114,7 @@ proof fn patch_is_right(
   draft: Draft,
   doors: [Tile],
   map: Grid,
-  places: Map<Id, Viewpoint?>,
+  viewpoints: Map<Id, Viewpoint?>,
   patch: Patch,
 ) {
   require map.width == was.grid.width, map.height == was.grid.height
@@ -122,7 +122,8 @@ proof fn patch_is_right(
     map.is_open(tile) == (was.grid.is_open(tile) != doors.has(tile))
   }
 
-  require lists_places(places, was.characters, draft, doors), looks_from(patch, places, map)
+  require lists_viewpoints(viewpoints, was.characters, draft, doors),
+    is_built_from(patch, viewpoints, map)
   claim every id: Id {
     patched(patch, was.characters, id)?.viewpoint() == draft.viewpoint_of(was, id)
   }
@@ -136,10 +137,10 @@ proof fn patch_is_right(
   }
 }
 
-// Whether a patch leads from the characters as they are now back to what they were.
-spec fn leads(undo: Patch, now: Dungeon, was: Dungeon) -> Bool {
+// Whether a patch turns one dungeon's characters into another's.
+spec fn is_patch_between(patch: Patch, from: Dungeon, to: Dungeon) -> Bool {
   every id: Id {
-    identical(patched(undo, now.characters, id), was.characters.get(id))
+    identical(patched(patch, from.characters, id), to.characters.get(id))
   }
 }
 
@@ -192,7 +193,7 @@ proof fn views_are_right(
   order: [Id],
   changes: [ViewChange],
 ) {
-  require leads(undo, now, was),
+  require is_patch_between(undo, now, was),
     lists_differences(changes, now.characters, undo, order),
     follow_roster(changes, order)
   require every id: Id {
@@ -210,22 +211,22 @@ spec fn would_see(patch: Patch, characters: Map<Id, Character>, id: Id, other: I
 }
 
 // Whether someone sees one of a patch's characters, and wouldn't after it.
-spec fn loses_sight(patch: Patch, characters: Map<Id, Character>, id: Id, other: Id) -> Bool {
+spec fn sees_only_without(patch: Patch, characters: Map<Id, Character>, id: Id, other: Id) -> Bool {
   patch.has(other)
     and can_see(characters.get(id), characters.get(other))
     and not would_see(patch, characters, id, other)
 }
 
-spec fn finds_parting(patch: Patch, characters: Map<Id, Character>, pair: Pair) -> Bool {
+spec fn is_in_sight_only_without(patch: Patch, characters: Map<Id, Character>, pair: Pair) -> Bool {
   pair.first < pair.second
-    and (loses_sight(patch, characters, pair.first, pair.second)
-      or loses_sight(patch, characters, pair.second, pair.first))
+    and (sees_only_without(patch, characters, pair.first, pair.second)
+      or sees_only_without(patch, characters, pair.second, pair.first))
 }
 
 proof fn pairs_are_right(from: Dungeon, to: Dungeon, patch: Patch, pairs: [Pair]) {
-  require leads(patch, from, to), is_ascending(pairs)
+  require is_patch_between(patch, from, to), is_ascending(pairs)
   require every pair: Pair {
-    pairs.has(pair) == finds_parting(patch, from.characters, pair)
+    pairs.has(pair) == is_in_sight_only_without(patch, from.characters, pair)
   }
 
   claim lists_meetings(pairs, to, from)
@@ -278,7 +279,7 @@ proof fn doors_are_right(
   doors: [Tile],
   changes: [DoorChange],
 ) {
-  require leads(undo, now, was), is_row_by_row(doors)
+  require is_patch_between(undo, now, was), is_row_by_row(doors)
   require every tile: Tile {
     now.grid.is_open(tile) == (was.grid.is_open(tile) != doors.has(tile))
   }
@@ -300,21 +301,21 @@ proof fn doors_are_right(
   }
 }
 
-proof fn looks_only_where_needed(
+proof fn recomputes_only_where_needed(
   was: Dungeon,
   actions: [Action],
   draft: Draft,
   doors: [Tile],
-  places: Map<Id, Viewpoint?>,
+  viewpoints: Map<Id, Viewpoint?>,
 ) {
-  require draft.follows(was, actions), lists_places(places, was.characters, draft, doors)
+  require draft.follows(was, actions), lists_viewpoints(viewpoints, was.characters, draft, doors)
   require every door in doors { draft.is_open(was, door) != was.grid.is_open(door) }
-  claim every id, place in places { place is none or was.may_need_view(actions, id) } by {
-    stays_only_if_placed(was.position_of(id), actions, id)
+  claim every id, entry in viewpoints { entry is none or was.may_need_view(actions, id) } by {
+    stays_only_if_added_or_changed(was.position_of(id), actions, id)
   }
 }
 
-proof fn stays_only_if_placed(start: Tile?, actions: [Action], id: Id) {
+proof fn stays_only_if_added_or_changed(start: Tile?, actions: [Action], id: Id) {
   claim if is_named(id, actions) and position_after(start, actions, id) is not none {
     any action in actions {
       action is :add(who, _) | :move(who, _) | :set_range(who, _) and who == id

@@ -48,7 +48,7 @@ pub proof fn sealed_room_hides_the_outside(
   }
 }
 
-spec fn Quadrant.place(self, eye: Tile, depth: Int, column: Int) -> (Int, Int) {
+spec fn Quadrant.coordinates(self, eye: Tile, depth: Int, column: Int) -> (Int, Int) {
   match self {
     :north => (eye.x + column, eye.y - depth)
     :east => (eye.x + depth, eye.y + column)
@@ -70,8 +70,8 @@ proof fn stays_in_the_room(
   require depth >= 1, ray.reaches(grid, eye, quadrant, depth)
   decreases depth
 
-  spec place = quadrant.place(eye, depth, ray.column(depth))
-  claim room.covers(place.0, place.1)
+  spec point = quadrant.coordinates(eye, depth, ray.column(depth))
+  claim room.covers(point.0, point.1)
 
   row = depth - 1
   moves_by_one(ray, row)
