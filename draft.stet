@@ -2,11 +2,6 @@
 
 part of sightlines
 
-// Where a character stands, and how far she sees. On a given map, that settles her view.
-data Viewpoint { position: Tile, range: Range }
-
-fn Character.viewpoint(self) -> Viewpoint { Viewpoint { position: @position, range: @range } }
-
 // What some actions would change. All else is as the dungeon has it.
 type Draft {
   // How each character that they name ends up, or none if she's off the map.

@@ -2,45 +2,6 @@
 
 part of sightlines
 
-// Reports each view that differs from what it was, in the order given.
-fn view_changes(characters: Map<Id, Character>, undo: Patch, order: [Id]) -> List<ViewChange> {
-  proved require order.all_distinct(id => id)
-  claim lists_differences(result, characters, undo, order)
-  claim follow_roster(result, order)
-  claim every change in result { change.is_in_order() }
-
-  var changes = List<ViewChange>()
-  for at, id in order {
-    invariant lists_differences(changes, characters, undo, order[..at])
-    invariant follow_roster(changes, order)
-      and every change in changes { index_in(order, change.character) < at }
-
-    prove index_in(order, id) == at
-    earlier = undo.get(id) else continue
-    change = ViewChange {
-      character: id,
-      entered: seen_only_by(characters.get(id), earlier),
-      left: seen_only_by(earlier, characters.get(id)),
-    }
-
-    if not change.is_empty() { changes.push(change) }
-  }
-
-  changes
-}
-
-// The tiles that one sees and the other doesn't. Someone who isn't on the map sees nothing.
-fn seen_only_by(one: read Character?, other: read Character?) -> List<Tile> {
-  claim every tile: Tile {
-    result.has(tile) == (has_sight_of(one, tile) and not has_sight_of(other, tile))
-  }
-
-  claim is_row_by_row(result)
-
-  viewer = one else return []
-  if other is some(rival) { viewer.view.without(rival.view) } else { viewer.view.list() }
-}
-
 // The pairs who see each other as things stand, and wouldn't with a patch. For a turn's patch those
 // are the ones who part, and for the patch that undoes it, the ones who have met.
 //
@@ -116,10 +77,6 @@ fn locate(patch: Patch, characters: Map<Id, Character>) -> (List<Tile>, List<Id>
   (targets.map(((tile, _)) => tile), targets.map(((_, id)) => id))
 }
 
-fn can_see(one: read Character?, other: read Character?) -> Bool {
-  one is some(viewer) and other is some(target) and viewer.sees(target)
-}
-
 // Reports each door with its witnesses. Anyone who saw one had light on it, so she's in the patch.
 fn door_changes(
   characters: Map<Id, Character>,
@@ -173,8 +130,4 @@ fn add_witness(edit changes: [DoorChange], indexes: [Size], id: Id) {
   }
 
   for at in indexes { changes[at].witnesses.push(id) }
-}
-
-fn has_sight_of(character: read Character?, tile: Tile) -> Bool {
-  character is some(viewer) and viewer.view.has(tile)
 }

@@ -1,11 +1,13 @@
-// Works out what each character in a dungeon can see, and reports how that changes.
+// Works out what each character in a dungeon can see, and reports how that changes. This file has
+// the single calls, and turns.stet has `play`. The terms in their claims are in terms.stet.
 
 pub module
 
 // A panic would end the game, so every index and sum in the library has to be proved.
 must not panic
 
-part turns, draft, patch, reports, replay, proofs/sightlines, proofs/singly, proofs/turns
+part character, changes, turns, draft, patch, reports
+part terms, replay, proofs/sightlines, proofs/singly, proofs/turns
 
 import ./grid { Grid }
 import ./shadowcast { Range }
@@ -30,10 +32,6 @@ pub type Problem =
 // How one character's view changed. Each list goes row by row.
 pub data ViewChange { character: Id, entered: List<Tile>, left: List<Tile> }
 
-fn ViewChange.is_empty(self) -> Bool { @entered.is_empty() and @left.is_empty() }
-
-type Character { position: Tile, range: Range, view: View }
-
 // A map, and the characters on it. Its range is the one that each of them starts with.
 pub type Dungeon { grid: Grid, range: Range, characters: Map<Id, Character> }
   // **No stale view.** Also, everyone stands on an open tile.
@@ -53,88 +51,6 @@ pub type Dungeon { grid: Grid, range: Range, characters: Map<Id, Character> }
   // `every method` covers just those that edit a dungeon, so each question has a claim of its own.
   claim every method except [set_door, play] { shadowcast.cast.calls.size <= 1 }
   claim every method except [add, move, set_range, set_door, play] { shadowcast.cast never called }
-
-spec fn Dungeon.position_of(self, id: Id) -> Tile? { @characters.get(id)?.position }
-
-spec fn Dungeon.range_of(self, id: Id) -> Int? { @characters.get(id)?.range }
-
-// Everyone's ids, in the order that they're reported in.
-spec fn Dungeon.roster(self) -> [Id] { @characters.keys() }
-
-// What a character should see. This goes by the map as it is now, and not by her stored view.
-spec fn Dungeon.is_visible(self, id: Id, tile: Tile) -> Bool {
-  @characters.get(id) is some(viewer)
-    and sight.is_visible(@grid, viewer.position, viewer.range, tile)
-}
-
-spec fn Dungeon.sees_tile_of(self, viewer: Id, target: Id) -> Bool {
-  @position_of(target) is some(tile) and @is_visible(viewer, tile)
-}
-
-// Whether two characters should see each other. The shorter of their ranges decides. This only
-// looks from the viewer's side, so that it takes a proof to swap the two.
-spec fn Dungeon.see_each_other(self, viewer: Id, target: Id) -> Bool {
-  @characters.get(viewer) is some(a)
-    and @characters.get(target) is some(b)
-    and sight.is_visible(@grid, a.position, min(a.range, b.range), b.position)
-}
-
-spec fn Dungeon.is_on_map(self, tile: Tile) -> Bool {
-  0 <= tile.x < @grid.width and 0 <= tile.y < @grid.height
-}
-
-// Whether a character is now at `position`, and everyone else is where they were.
-spec fn Dungeon.has_given_position(self, was: Dungeon, id: Id, position: Tile?) -> Bool {
-  every other: Id {
-    @position_of(other) == if other == id { position } else { was.position_of(other) }
-  }
-}
-
-// Whether a character now has `range`, and everyone else has the range that they had.
-spec fn Dungeon.has_given_range(self, was: Dungeon, id: Id, range: Int?) -> Bool {
-  every other: Id {
-    @range_of(other) == if other == id { range } else { was.range_of(other) }
-  }
-}
-
-// **The engine's picture never drifts.**
-spec fn ViewChange.is_exact(self, was: Dungeon, now: Dungeon) -> Bool {
-  every tile: Tile {
-    @entered.has(tile)
-        == (now.is_visible(@character, tile) and not was.is_visible(@character, tile))
-      and @left.has(tile)
-        == (was.is_visible(@character, tile) and not now.is_visible(@character, tile))
-  }
-}
-
-spec fn ViewChange.is_in_order(self) -> Bool { is_row_by_row(@entered) and is_row_by_row(@left) }
-
-// Whether reports are in the same order as their characters are in a roster.
-spec fn follow_roster(changes: [ViewChange], roster: [Id]) -> Bool {
-  opaque
-
-  every j in 0..changes.size {
-    every i in 0..j {
-      index_in(roster, changes[i].character) < index_in(roster, changes[j].character)
-    }
-  }
-}
-
-spec fn index_in(roster: [Id], id: Id) -> Int { roster.find(id) else roster.size }
-
-// Whether there's one exact report for each view that changed, and none for any other.
-spec fn reports_all(changes: [ViewChange], was: Dungeon, now: Dungeon) -> Bool {
-  (every change in changes {
-    change.is_exact(was, now) and change.entered.size + change.left.size > 0
-  })
-    and (every j in 0..changes.size {
-      every i in 0..j { changes[i].character != changes[j].character }
-    })
-    and every id: Id {
-      (any change in changes { change.character == id })
-        or every tile: Tile { now.is_visible(id, tile) == was.is_visible(id, tile) }
-    }
-}
 
 // `blocking` has a byte for each tile, row by row, which is 0 if the tile is open. Until her own
 // is set, a character sees as far as `range`, in a straight line between the centers of tiles.
@@ -416,85 +332,4 @@ export fn Dungeon.in_sight_of(self, id: Id) -> List<Id> fails Problem {
 
 fn Dungeon.character(self, id: Id) -> read Character fails Problem {
   @characters.get(id) else fail :unknown_character
-}
-
-// Sight is only mutual between open tiles, so nobody may stand on any other.
-fn check_standing_room(map: Grid, tile: Tile) fails Problem {
-  if not map.contains(tile) { fail :off_map }
-  if not map.is_open(tile) { fail :blocked }
-}
-
-// Works out again just the views that depend on a door, and reports those that changed.
-fn refresh_views(edit characters: Map<Id, Character>, map: Grid, door: Tile) -> List<ViewChange> {
-  proved require every _, character in characters {
-    map.contains(character.position)
-      and (character.view.depends_on(door)
-        or character.view.is_fresh(map, character.position, character.range))
-  }
-
-  claim every id: Id {
-    characters.get(id)?.position == (old characters).get(id)?.position
-      and characters.get(id)?.range == (old characters).get(id)?.range
-  }
-
-  claim every _, character in characters {
-    character.view.is_fresh(map, character.position, character.range)
-  }
-
-  claim lists_changes(result, old characters, characters)
-  claim every change in result { change.is_in_order() }
-
-  claim characters.keys() == (old characters).keys() and follow_roster(result, characters.keys())
-  claim shadowcast.cast.calls.size
-    <= (old characters).values().count(character => character.view.depends_on(door))
-
-  var changes = List<ViewChange>()
-  for id, edit character in characters {
-    invariant every other: Id {
-      characters.get(other)?.position == (old characters).get(other)?.position
-        and characters.get(other)?.range == (old characters).get(other)?.range
-    }
-
-    invariant every other, standing in characters {
-      if _rest.has(other) {
-        identical(standing, (old characters)[other])
-      } else {
-        standing.view.is_fresh(map, standing.position, standing.range)
-      }
-    }
-
-    invariant every change in changes { not _rest.has(change.character) }
-    invariant lists_changes(changes, old characters, characters)
-    invariant shadowcast.cast.calls.size
-      <= (old characters).values()[..characters.size - _rest.size()]
-        .count(done => done.view.depends_on(door))
-
-    if not character.view.depends_on(door) { continue }
-
-    change = character.refresh_view(id, map)
-    prove change.leads((old characters)[id].view, character.view)
-    if not change.is_empty() { changes.push(change) }
-  }
-
-  changes
-}
-
-// **No unfair ambush.** Seeing someone's tile isn't enough: she has to be able to see back. That
-// only needs checking if her range is the shorter.
-fn Character.sees(self, other: Character) -> Bool {
-  @view.has(other.position) and (other.range >= @range or other.view.has(@position))
-}
-
-// Works out the view afresh, and returns how it changed.
-fn Character.refresh_view(edit self, id: Id, map: Grid) -> ViewChange {
-  require map.contains(@position)
-  claim @position == old @position
-    and @range == old @range
-    and @view.is_fresh(map, @position, @range)
-    and result.character == id
-  claim result.leads(old @view, @view) and result.is_in_order()
-  claim if result.is_empty() { looks_the_same(old @view, @view) }
-
-  before = replace(edit @view, View(map, @position, @range))
-  ViewChange { character: id, entered: @view.without(before), left: before.without(@view) }
 }

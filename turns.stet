@@ -33,72 +33,6 @@ pub data TurnReport {
   doors: List<DoorChange>,
 }
 
-spec fn is_ascending(pairs: [Pair]) -> Bool {
-  opaque
-
-  every j in 0..pairs.size {
-    every i in 0..j {
-      (pairs[i].first, pairs[i].second) < (pairs[j].first, pairs[j].second)
-    }
-  }
-}
-
-// Whether a list has just the pairs who see each other `now` and didn't before, in order and once
-// each.
-spec fn lists_meetings(pairs: [Pair], was: Dungeon, now: Dungeon) -> Bool {
-  is_ascending(pairs) and every pair: Pair {
-    pairs.has(pair)
-      == (pair.first < pair.second
-        and now.see_each_other(pair.first, pair.second)
-        and not was.see_each_other(pair.first, pair.second))
-  }
-}
-
-// An engine adds 1 each time it's told that two have met, and takes 1 away when they part. Its
-// tally stays 1 while one sees the other and 0 while she doesn't, whichever of them it asks about.
-spec fn keeps_tally(met: [Pair], parted: [Pair], was: Dungeon, now: Dungeon) -> Bool {
-  opaque
-
-  every a: Id {
-    every b: Id {
-      tally = Int(was.see_each_other(a, b)) + times_told(met, a, b)
-      a == b or (tally <= 1 and tally - times_told(parted, a, b) == Int(now.see_each_other(a, b)))
-    }
-  }
-}
-
-spec fn times_told(pairs: [Pair], a: Id, b: Id) -> Int {
-  pairs.count_of(Pair { first: a, second: b }) + pairs.count_of(Pair { first: b, second: a })
-}
-
-// Whether each tile that has opened or closed is listed, row by row, with all of its witnesses.
-spec fn reports_doors(changes: [DoorChange], was: Dungeon, now: Dungeon) -> Bool {
-  tiles = changes.map(change => change.tile)
-  is_row_by_row(tiles)
-    and (every tile: Tile {
-      tiles.has(tile) == (now.grid.is_open(tile) != was.grid.is_open(tile))
-    })
-    and every change in changes {
-      change.is_open == now.grid.is_open(change.tile)
-        and change.witnesses == now.roster()
-          .filter(id => was.is_visible(id, change.tile) or now.is_visible(id, change.tile))
-    }
-}
-
-// Whether someone is added or moved, has her range set, or has light on a door that ends up
-// changed.
-spec fn Dungeon.may_need_view(self, actions: [Action], id: Id) -> Bool {
-  opaque
-
-  (any action in actions {
-    action is :add(who, _) | :move(who, _) | :set_range(who, _) and who == id
-  })
-    or (@characters.get(id) is some(viewer) and any door: Tile {
-      is_open_after(@grid, actions, door) != @grid.is_open(door)
-        and sight.is_exposed(@grid, viewer.position, viewer.range, door)
-    })
-}
-
 // Carries out all of the actions in order, or none of them.
 export fn Dungeon.play(edit self, actions: [Action]) -> TurnReport fails Refusal {
   // **A turn happens whole or not at all.**
