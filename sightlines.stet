@@ -296,10 +296,10 @@ export fn Dungeon.sees(self, viewer: Id, target: Id) -> Bool fails Problem {
 // The other characters that this one sees, who are also just those that see her.
 export fn Dungeon.in_sight_of(self, id: Id) -> List<Id> fails Problem {
   claim if @characters.has(id) { succeeds } else { fails :unknown_character }
+
+  // Each is listed once, in the roster's order.
   claim if succeeds {
-    every other: Id {
-      result.has(other) == (other != id and @see_each_other(id, other))
-    }
+    result == @roster().filter(other => other != id and @see_each_other(id, other))
   }
 
   // **No unfair ambush.**
@@ -307,12 +307,6 @@ export fn Dungeon.in_sight_of(self, id: Id) -> List<Id> fails Problem {
     every other: Id {
       result.has(other) == (other != id and @see_each_other(other, id))
     }
-  }
-
-  // Each is listed once, in the roster's order.
-  claim if succeeds { result.all_distinct(other => other) }
-  claim if succeeds {
-    result == @roster().filter(other => other != id and @see_each_other(id, other))
   }
 
   claim shadowcast.cast never called
