@@ -2,6 +2,14 @@
 
 part of sightlines
 
+// Every report of a view is made here.
+fn ViewChange.between(character: Id, was: View, now: View) -> ViewChange {
+  claim result.character == character and result.is_between(was, now) and result.is_in_order()
+  claim if result.is_empty() { show_the_same(was, now) }
+
+  ViewChange { character, entered: now.without(was), left: was.without(now) }
+}
+
 fn ViewChange.is_empty(self) -> Bool { @entered.is_empty() and @left.is_empty() }
 
 // Works out again just the views that depend on a door, and reports those that changed.
@@ -21,7 +29,7 @@ fn refresh_views(edit characters: Map<Id, Character>, map: Grid, door: Tile) -> 
     character.view.is_fresh(map, character.position, character.range)
   }
 
-  claim lists_changes(result, old characters, characters)
+  claim lists_changes(result, old characters, characters, characters.keys())
   claim every change in result { change.is_in_order() }
 
   claim characters.keys() == (old characters).keys() and follow_roster(result, characters.keys())
@@ -44,7 +52,11 @@ fn refresh_views(edit characters: Map<Id, Character>, map: Grid, door: Tile) -> 
     }
 
     invariant every change in changes { not _rest.has(change.character) }
-    invariant lists_changes(changes, old characters, characters)
+    invariant follow_roster(changes, (old characters).keys()) and every change in changes {
+      index_in((old characters).keys(), change.character) < characters.size - _rest.size()
+    }
+
+    invariant lists_changes(changes, old characters, characters, (old characters).keys())
     invariant shadowcast.cast.calls.size
       <= (old characters).values()[..characters.size - _rest.size()]
         .count(done => done.view.depends_on(door))
@@ -52,48 +64,36 @@ fn refresh_views(edit characters: Map<Id, Character>, map: Grid, door: Tile) -> 
     if not character.view.depends_on(door) { continue }
 
     change = character.refresh_view(id, map)
-    prove change.leads((old characters)[id].view, character.view)
+    prove change.is_between((old characters)[id].view, character.view)
     if not change.is_empty() { changes.push(change) }
   }
 
   changes
 }
 
-// Reports each view that differs from what it was, in the order given.
-fn view_changes(characters: Map<Id, Character>, undo: Patch, order: [Id]) -> List<ViewChange> {
-  proved require order.all_distinct(id => id)
-  claim lists_differences(result, characters, undo, order)
+// Reports each view that a turn has changed, in the order given.
+fn view_changes(
+  characters: Map<Id, Character>,
+  undo: Patch,
+  order: [Id],
+  was: ProofOnly<Map<Id, Character>>,
+) -> List<ViewChange> {
+  proved require order.all_distinct(id => id) and is_patch_between(undo, characters, was)
+  claim lists_changes(result, was, characters, order)
   claim follow_roster(result, order)
   claim every change in result { change.is_in_order() }
 
   var changes = List<ViewChange>()
   for at, id in order {
-    invariant lists_differences(changes, characters, undo, order[..at])
+    invariant lists_changes(changes, was, characters, order[..at])
     invariant follow_roster(changes, order)
       and every change in changes { index_in(order, change.character) < at }
 
     prove index_in(order, id) == at
     earlier = undo.get(id) else continue
-    change = ViewChange {
-      character: id,
-      entered: seen_only_by(characters.get(id), earlier),
-      left: seen_only_by(earlier, characters.get(id)),
-    }
-
+    change = ViewChange.between(id, view_of(earlier), view_of(characters.get(id)))
     if not change.is_empty() { changes.push(change) }
   }
 
   changes
-}
-
-// The tiles that one sees and the other doesn't. Someone who isn't on the map sees nothing.
-fn seen_only_by(one: read Character?, other: read Character?) -> List<Tile> {
-  claim every tile: Tile {
-    result.has(tile) == (has_sight_of(one, tile) and not has_sight_of(other, tile))
-  }
-
-  claim is_row_by_row(result)
-
-  viewer = one else return []
-  if other is some(rival) { viewer.view.without(rival.view) } else { viewer.view.list() }
 }

@@ -28,17 +28,20 @@ fn Character.refresh_view(edit self, id: Id, map: Grid) -> ViewChange {
     and @range == old @range
     and @view.is_fresh(map, @position, @range)
     and result.character == id
-  claim result.leads(old @view, @view) and result.is_in_order()
-  claim if result.is_empty() { looks_the_same(old @view, @view) }
+  claim result.is_between(old @view, @view) and result.is_in_order()
+  claim if result.is_empty() { show_the_same(old @view, @view) }
 
   before = replace(edit @view, View(map, @position, @range))
-  ViewChange { character: id, entered: @view.without(before), left: before.without(@view) }
+  ViewChange.between(id, before, @view)
 }
 
 fn can_see(one: read Character?, other: read Character?) -> Bool {
   one is some(viewer) and other is some(target) and viewer.sees(target)
 }
 
-fn has_sight_of(character: read Character?, tile: Tile) -> Bool {
-  character is some(viewer) and viewer.view.has(tile)
+const no_view = View.empty()
+
+// Someone who isn't on the map sees nothing.
+fn view_of(character: read Character?) -> read View {
+  if character is some(viewer) { viewer.view } else { no_view }
 }

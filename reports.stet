@@ -110,7 +110,7 @@ fn doors_witnessed(earlier: read Character?, now: Character, doors: [Tile]) -> L
   proved require is_row_by_row_allowing_repeats(doors)
   claim every at: Size {
     result.has(at)
-      == (at < doors.size and (has_sight_of(earlier, doors[at]) or now.view.has(doors[at])))
+      == (at < doors.size and (view_of(earlier).has(doors[at]) or now.view.has(doors[at])))
   }
 
   claim result.all_distinct(at => at)

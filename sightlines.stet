@@ -7,7 +7,7 @@ pub module
 must not panic
 
 part character, changes, turns, draft, patch, reports
-part terms, replay, proofs/sightlines, proofs/singly, proofs/turns
+part terms, replay, proofs/sightlines, proofs/changes, proofs/singly, proofs/turns
 
 import ./grid { Grid }
 import ./shadowcast { Range }
@@ -108,9 +108,9 @@ export fn Dungeon.add(edit self, id: Id, position: Tile) -> ViewChange fails Pro
   check_standing_room(@grid, position)
 
   character = Character { position, range: @range, view: View(@grid, position, @range) }
-  entered = character.view.list()
+  change = ViewChange.between(id, no_view, character.view)
   @characters[id] = character
-  ViewChange { character: id, entered, left: [] }
+  change
 }
 
 // Moves a character to any open tile, near or far. Characters don't block sight, so no other view
@@ -190,7 +190,7 @@ export fn Dungeon.remove(edit self, id: Id) -> ViewChange fails Problem {
   }
 
   character = @characters.swap_remove(id) else fail :unknown_character
-  ViewChange { character: id, entered: [], left: character.view.list() }
+  ViewChange.between(id, character.view, no_view)
 }
 
 // Opens or closes a door, which may be any tile. Returns a change for each character whose view is
@@ -245,7 +245,7 @@ export fn Dungeon.set_door(edit self, door: Tile, is_open: Bool) -> List<ViewCha
   }
 
   changes = refresh_views(edit @characters, @grid, door)
-  proof changes_are_right(old self, self, changes)
+  proof changes_are_right(old self, self, changes, @roster())
   changes
 }
 

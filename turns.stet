@@ -86,8 +86,8 @@ export fn Dungeon.play(edit self, actions: [Action]) -> TurnReport fails Refusal
 
   prove gone == (old self).roster().filter(id => not @characters.has(id))
   order = @characters.keys() + gone
-  views = view_changes(@characters, undo, order)
-  proof views_are_right(old self, self, undo, order, views)
+  views = view_changes(@characters, undo, order, proof_only(old @characters))
+  proof changes_are_right(old self, self, views, order)
 
   // Those who have met are those who would part if the turn were undone.
   met = pairs_in_sight_only_without(undo, @characters)

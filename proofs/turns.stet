@@ -137,73 +137,9 @@ proof fn patch_is_right(
   }
 }
 
-// Whether a patch turns one dungeon's characters into another's.
-spec fn is_patch_between(patch: Patch, from: Dungeon, to: Dungeon) -> Bool {
-  every id: Id {
-    identical(patched(patch, from.characters, id), to.characters.get(id))
-  }
-}
-
-proof fn Dungeon.views_are_fresh(self) {
-  claim every id: Id {
-    every tile: Tile {
-      has_sight_of(@characters.get(id), tile) == @is_visible(id, tile)
-    }
-  }
-}
-
-spec fn ViewChange.leads_between(self, was: Character?, now: Character?) -> Bool {
-  opaque
-
-  every tile: Tile {
-    @entered.has(tile) == (has_sight_of(now, tile) and not has_sight_of(was, tile))
-      and @left.has(tile) == (has_sight_of(was, tile) and not has_sight_of(now, tile))
-  }
-}
-
-spec fn see_the_same(was: Character?, now: Character?) -> Bool {
-  opaque
-
-  every tile: Tile { has_sight_of(was, tile) == has_sight_of(now, tile) }
-}
-
-// `reports_all` for some of the characters, in terms of the stored views.
-spec fn lists_differences(
-  changes: [ViewChange],
-  characters: Map<Id, Character>,
-  undo: Patch,
-  ids: [Id],
-) -> Bool {
-  (every change in changes {
-    change.leads_between(
-      patched(undo, characters, change.character),
-      characters.get(change.character),
-    ) and not change.is_empty()
-  })
-    and every id in ids {
-      (any change in changes { change.character == id })
-        or see_the_same(patched(undo, characters, id), characters.get(id))
-    }
-}
-
-proof fn views_are_right(
-  was: Dungeon,
-  now: Dungeon,
-  undo: Patch,
-  order: [Id],
-  changes: [ViewChange],
-) {
-  require is_patch_between(undo, now, was),
-    lists_differences(changes, now.characters, undo, order),
-    follow_roster(changes, order)
-  require every id: Id {
-    if was.characters.has(id) or now.characters.has(id) { order.has(id) }
-  }
-
-  claim reports_all(changes, was, now)
-
-  was.views_are_fresh()
-  now.views_are_fresh()
+// Whether a patch turns one set of characters into another.
+spec fn is_patch_between(patch: Patch, from: Map<Id, Character>, to: Map<Id, Character>) -> Bool {
+  every id: Id { identical(patched(patch, from, id), to.get(id)) }
 }
 
 spec fn would_see(patch: Patch, characters: Map<Id, Character>, id: Id, other: Id) -> Bool {
@@ -224,7 +160,7 @@ spec fn is_in_sight_only_without(patch: Patch, characters: Map<Id, Character>, p
 }
 
 proof fn pairs_are_right(from: Dungeon, to: Dungeon, patch: Patch, pairs: [Pair]) {
-  require is_patch_between(patch, from, to), is_ascending(pairs)
+  require is_patch_between(patch, from.characters, to.characters), is_ascending(pairs)
   require every pair: Pair {
     pairs.has(pair) == is_in_sight_only_without(patch, from.characters, pair)
   }
@@ -253,7 +189,7 @@ proof fn has_no_repeats(pairs: [Pair]) {
 
 spec fn is_witness(characters: Map<Id, Character>, undo: Patch, id: Id, door: Tile) -> Bool {
   undo.get(id) is some(earlier)
-    and (has_sight_of(earlier, door) or has_sight_of(characters.get(id), door))
+    and (view_of(earlier).has(door) or view_of(characters.get(id)).has(door))
 }
 
 // `reports_doors` for some of the characters, in terms of the stored views.
@@ -279,7 +215,7 @@ proof fn doors_are_right(
   doors: [Tile],
   changes: [DoorChange],
 ) {
-  require is_patch_between(undo, now, was), is_row_by_row(doors)
+  require is_patch_between(undo, now.characters, was.characters), is_row_by_row(doors)
   require every tile: Tile {
     now.grid.is_open(tile) == (was.grid.is_open(tile) != doors.has(tile))
   }
