@@ -11,16 +11,6 @@ type Draft {
   doorways: Doorways,
 }
 
-// Tells who may be in a door's way, without a pass over all of the characters for each door.
-type Doorways {
-  // It's none if every tile is watched.
-  watched: Set<Tile>?,
-  // Those who have stood on a watched tile since the turn began, or since it last closed.
-  visitors: Map<Tile, List<Id>> = Map(),
-}
-
-fn Doorways.watch(self, tile: Tile) -> Bool { @watched?.has(tile) else true }
-
 fn Dungeon.draft(self, actions: [Action]) -> Draft fails Refusal {
   claim if succeeds {
     @allows(actions) and result.follows(self, actions) and result.is_sound(self)
@@ -33,7 +23,7 @@ fn Dungeon.draft(self, actions: [Action]) -> Draft fails Refusal {
     invariant @allows(actions[..place])
       and draft.follows(self, actions[..place])
       and draft.is_sound(self)
-    invariant draft.knows_visitors(self) and draft.doorways.watch_all(actions)
+    invariant draft.knows_visitors(self) and draft.doorways.are_watching_all(actions)
 
     proof draft.objects_rightly(self, actions[..place], action)
     if draft.objection(self, action) is some(problem) { fail Refusal { problem, place } }
@@ -43,61 +33,32 @@ fn Dungeon.draft(self, actions: [Action]) -> Draft fails Refusal {
   draft
 }
 
-// Who's standing on each door that some actions try to close.
-fn Dungeon.doorways(self, actions: [Action]) -> Doorways {
-  claim result.watch_all(actions)
-  claim every id, character in @characters { result.know_of(id, character.position) }
-
-  closings = actions.count(action => action is :set_door(_, false))
-  if closings == 0 { return Doorways { watched: Set() } }
-
-  // With far more doors than characters, it's quicker to note everyone than to list the doors.
-  var doorways = Doorways {
-    watched: if closings / 8 > @characters.size { none } else { doors_closed_by(actions) },
-  }
-
-  for id, character in @characters { doorways.note(id, character.position) }
-  doorways
-}
-
-fn doors_closed_by(actions: [Action]) -> Set<Tile> {
-  claim every action in actions {
-    if action is :set_door(door, false) { result.has(door) }
-  }
-
-  var doors = Set<Tile>()
-  for action in actions {
-    if action is :set_door(door, false) { doors.add(door) }
-  }
-
-  doors
-}
-
-fn Doorways.note(edit self, id: Id, tile: Tile) {
-  if @watch(tile) { @visitors.get_or_insert(tile, []).push(id) }
-}
-
 fn Draft.record(edit self, dungeon: Dungeon, action: Action) {
   proved require if action is :set_range(_, range) { Range.of(range) is not none }
 
   match action {
-    :add(id, position) => @viewpoints[id] = Viewpoint { position, range: dungeon.range }
-    :move(id, position) =>
+    :add(id, position) => {
+      @viewpoints[id] = Viewpoint { position, range: dungeon.range }
+      @doorways.note(id, position)
+    }
+    :move(id, position) => {
       @viewpoints[id] = @viewpoint_of(dungeon, id).map(was => Viewpoint { ..was, position })
+      @doorways.note(id, position)
+    }
     :remove(id) => @viewpoints[id] = none
-    :set_door(door, is_open) => @doors[door] = is_open
+    :set_door(door, is_open) => {
+      @doors[door] = is_open
+      if not is_open { @doorways.forget(door) }
+    }
     :set_range(id, range) =>
       @viewpoints[id] = @viewpoint_of(dungeon, id).map(was => Viewpoint { ..was, range })
   }
-
-  if action is :add(id, tile) | :move(id, tile) { @doorways.note(id, tile) }
-  if action is :set_door(door, false) { @doorways.visitors.swap_remove(door) }
 }
 
 // Why an action can't come next, if it can't.
 fn Draft.objection(self, dungeon: Dungeon, action: Action) -> Problem? {
   proved require @knows_visitors(dungeon)
-  proved require if action is :set_door(door, false) { @doorways.watch(door) }
+  proved require if action is :set_door(door, false) { @doorways.are_watching(door) }
 
   match action {
     :add(id, _) if @has(dungeon, id) => :id_in_use
@@ -124,7 +85,7 @@ fn Draft.is_open(self, dungeon: Dungeon, tile: Tile) -> Bool {
 }
 
 fn Draft.is_occupied(self, dungeon: Dungeon, tile: Tile) -> Bool {
-  proved require @knows_visitors(dungeon) and @doorways.watch(tile)
+  proved require @knows_visitors(dungeon) and @doorways.are_watching(tile)
   claim result == any id: Id { @position_of(dungeon, id) == tile }
 
   visitors = @doorways.visitors.get(tile) else return false

@@ -6,7 +6,7 @@ pub module
 // A panic would end the game, so every index and sum in the library has to be proved.
 must not panic
 
-part character, changes, turns, draft, patch, reports
+part character, changes, turns, draft, doorways, patch, reports
 part terms, replay, proofs/sightlines, proofs/changes, proofs/singly, proofs/turns
 
 import ./grid { Grid }

@@ -41,14 +41,14 @@ spec fn Draft.follows(self, dungeon: Dungeon, actions: [Action]) -> Bool {
     and every id: Id { @viewpoints.has(id) == is_named(id, actions) }
 }
 
-spec fn Doorways.watch_all(self, actions: [Action]) -> Bool {
+spec fn Doorways.are_watching_all(self, actions: [Action]) -> Bool {
   every action in actions {
-    if action is :set_door(door, false) { @watch(door) }
+    if action is :set_door(door, false) { @are_watching(door) }
   }
 }
 
 spec fn Doorways.know_of(self, id: Id, tile: Tile) -> Bool {
-  if @watch(tile) { @visitors.get(tile) is some(ids) and ids.has(id) }
+  if @are_watching(tile) { @visitors.get(tile) is some(ids) and ids.has(id) }
 }
 
 // Whether each list of visitors has everyone who's standing on its door.
@@ -60,7 +60,7 @@ spec fn Draft.knows_visitors(self, dungeon: Dungeon) -> Bool {
 
 proof fn Draft.objects_rightly(self, dungeon: Dungeon, done: [Action], action: Action) {
   require @follows(dungeon, done), @is_sound(dungeon), @knows_visitors(dungeon)
-  require if action is :set_door(door, false) { @doorways.watch(door) }
+  require if action is :set_door(door, false) { @doorways.are_watching(door) }
   claim @objection(dungeon, action) == dungeon.objection(done, action)
 }
 
