@@ -82,8 +82,15 @@ fn View.covers(self, tile: Tile) -> Bool {
   (u64.wrap(tile.x -% @left) < u64(@width)) & (u64.wrap(tile.y -% @top) < u64(@height))
 }
 
+// Where a tile of the rectangle is in `shades`, which goes row by row.
+fn View.index_of(self, tile: Tile) -> Int {
+  proved require @covers(tile)
+
+  (tile.y - @top) * @width + (tile.x - @left)
+}
+
 fn View.shade(self, tile: Tile) -> Shade {
-  if @covers(tile) { @shades[(tile.y - @top) * @width + (tile.x - @left)] } else { :dark }
+  if @covers(tile) { @shades[@index_of(tile)] } else { :dark }
 }
 
 fn View.paint(edit self, tiles: [Tile], shade: Shade) {
@@ -92,7 +99,7 @@ fn View.paint(edit self, tiles: [Tile], shade: Shade) {
     @shade(tile) == if tiles.has(tile) { shade } else { (old self).shade(tile) }
   }
 
-  for tile in tiles { @shades[(tile.y - @top) * @width + (tile.x - @left)] = shade }
+  for tile in tiles { @shades[@index_of(tile)] = shade }
 }
 
 // Whether a tile is in sight.
@@ -143,9 +150,7 @@ pub fn View.without(self, other: View) -> List<Tile> {
       }
 
       tile = Tile { x, y }
-      if @shades[(y - @top) * @width + (x - @left)] == :seen and not other.has(tile) {
-        tiles.push(tile)
-      }
+      if @shades[@index_of(tile)] == :seen and not other.has(tile) { tiles.push(tile) }
     }
   }
 
