@@ -80,6 +80,14 @@ fn Draft.has(self, dungeon: Dungeon, id: Id) -> Bool { @viewpoint_of(dungeon, id
 
 fn Draft.removes(self, id: Id) -> Bool { @viewpoints.get(id) is some(entry) and entry is none }
 
+// Those who were on the map and end up off it, in the order that they had.
+fn Draft.departures(self, dungeon: Dungeon) -> List<Id> {
+  claim result == dungeon.roster().filter(id => @removes(id))
+
+  if @viewpoints.all((_, entry) => entry is not none) { return [] }
+  dungeon.characters.keys().filter(id => @removes(id))
+}
+
 fn Draft.is_open(self, dungeon: Dungeon, tile: Tile) -> Bool {
   @doors.get(tile) else dungeon.grid.is_open(tile)
 }

@@ -73,7 +73,7 @@ export fn Dungeon.play(edit self, actions: [Action]) -> TurnReport fails Refusal
 
   draft = @draft(actions)
   doors = draft.changed_doors(@grid)
-  gone = @characters.keys().filter(id => draft.removes(id))
+  gone = draft.departures(self)
 
   swing(edit @grid, doors)
   viewpoints = viewpoints_to_recompute(@characters, draft, doors)
