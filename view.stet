@@ -165,47 +165,75 @@ pub fn View.list(self) -> List<Tile> {
   @without(View.empty())
 }
 
-// The indexes of the tiles that are in sight. It jumps over those outside the view's rectangle, so
-// a long list costs little more than a short one.
-pub fn View.find_in(self, tiles: [Tile]) -> List<Size> {
+// The indexes of the tiles that are in sight.
+pub inline fn View.find_in(self, tiles: [Tile]) -> List<Size> {
   proved require is_row_by_row_allowing_repeats(tiles)
   claim every at: Size { result.has(at) == (at < tiles.size and @has(tiles[at])) }
   claim result.all_distinct(at => at)
 
-  // In a small turn, nearly every view misses all of the list's rows. One test of that is easy for
-  // the processor to predict, where a search isn't.
-  (first, last) = (tiles.first() else return [], tiles.last() else return [])
-  if max(first.y, @top) > min(last.y, @top + @height - 1) { return [] }
-
-  var found = List<Size>(), at = count_before(tiles, @left, @top)
-  while at < tiles.size and tiles[at].y < @top + @height {
+  var at = @first_lit(tiles) else return []
+  var found = List<Size>()
+  loop {
     // No tile in sight has been jumped over.
-    invariant every passed: Size { found.has(passed) == (passed < at and @has(tiles[passed])) }
+    invariant at < tiles.size
+      and every passed: Size { found.has(passed) == (passed < at and @has(tiles[passed])) }
 
     if @has(tiles[at]) { found.push(at) }
-    at = @skip_ahead(tiles, at)
+    at = @next_lit(tiles, at + 1) else return found
   }
-
-  found
 }
 
 // Whether opening or closing any of these tiles could change this view.
-pub fn View.depends_on_any(self, tiles: [Tile]) -> Bool {
+pub inline fn View.depends_on_any(self, tiles: [Tile]) -> Bool {
   proved require is_row_by_row_allowing_repeats(tiles)
   claim result == any tile in tiles { @depends_on(tile) }
 
-  // A few are quicker to try than to search.
-  if tiles.size <= 8 { return tiles.any(tile => @depends_on(tile)) }
+  @first_lit(tiles) is not none
+}
 
-  var at = count_before(tiles, @left, @top)
+// Up to this many tiles are quicker to try than to search. Trying them measured a tenth faster at
+// 8, and slower at 64. This is the low end, since its cost grows with the list.
+const few_tiles = 8
+
+// The index of the first tile that has light on it. A turn searches for each of its characters, and
+// most searches end at once, so this search and its callers are inline to save the calls.
+inline fn View.first_lit(self, tiles: [Tile]) -> Size? {
+  proved require is_row_by_row_allowing_repeats(tiles)
+  claim @is_next_lit(tiles, 0, result)
+
+  // In a small turn, nearly every view misses all of the list's rows. One test of that is easy for
+  // the processor to predict, where a search isn't.
+  (first, last) = (try tiles.first(), try tiles.last())
+  if max(first.y, @top) > min(last.y, @top + @height - 1) { return none }
+
+  if tiles.size <= few_tiles { return tiles.find_where(tile => @depends_on(tile)) }
+  @next_lit(tiles, count_before(tiles, @left, @top))
+}
+
+// The same, from `start` on. It jumps over the tiles outside the view's rectangle, so a long list
+// costs little more than a short one.
+inline fn View.next_lit(self, tiles: [Tile], start: Size) -> Size? {
+  proved require is_row_by_row_allowing_repeats(tiles) and start <= tiles.size
+  claim @is_next_lit(tiles, start, result)
+
+  var at = start
   while at < tiles.size and tiles[at].y < @top + @height {
-    invariant at <= tiles.size and every tile in tiles[..at] { not @depends_on(tile) }
+    invariant start <= at <= tiles.size
+      and every passed in start..at { not @depends_on(tiles[passed]) }
 
-    if @depends_on(tiles[at]) { return true }
+    if @depends_on(tiles[at]) { return at }
     at = @skip_ahead(tiles, at)
   }
 
-  false
+  none
+}
+
+// Whether `found` is the first index from `start` on whose tile is lit, or none if there is none.
+spec fn View.is_next_lit(self, tiles: [Tile], start: Int, found: Int?) -> Bool {
+  end = found else tiles.size
+  0 <= start <= end <= tiles.size
+    and (found is none or (end < tiles.size and @depends_on(tiles[end])))
+    and every passed in start..end { not @depends_on(tiles[passed]) }
 }
 
 // The next index that's worth trying. Any tiles that it jumps over are outside the rectangle.
