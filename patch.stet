@@ -10,6 +10,11 @@ fn patched(patch: Patch, characters: Map<Id, Character>, id: Id) -> read Charact
   if patch.get(id) is some(entry) { entry } else { characters.get(id) }
 }
 
+// Whether a patch turns one set of characters into another.
+spec fn is_patch_between(patch: Patch, from: Map<Id, Character>, to: Map<Id, Character>) -> Bool {
+  every id: Id { identical(patched(patch, from, id), to.get(id)) }
+}
+
 // Applies the patch that some actions led to, and returns the one that undoes it.
 fn apply(edit characters: Map<Id, Character>, take patch: Patch, actions: [Action]) -> Patch {
   proved require every id: Id {

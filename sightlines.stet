@@ -6,8 +6,12 @@ pub module
 // A panic would end the game, so every index and sum in the library has to be proved.
 must not panic
 
-part character, changes, turns, draft, doorways, patch, reports
-part terms, replay, proofs/sightlines, proofs/changes, proofs/singly, proofs/turns
+part terms, character, changes, proofs/sightlines, proofs/changes
+
+// A turn, in the order of its steps.
+part turns, draft, doorways, recompute, patch, pairs, witnesses
+part replay, proofs/singly
+part proofs/draft, proofs/doorways, proofs/recompute, proofs/pairs, proofs/witnesses
 
 import ./grid { Grid }
 import ./shadowcast { Range }
