@@ -8,11 +8,7 @@ part of sightlines
 // One of each pair has to be in the patch, and sight is mutual, so it's enough for everyone to look
 // for those who are.
 fn pairs_in_sight_only_without(patch: Patch, characters: Map<Id, Character>) -> List<Pair> {
-  claim every pair: Pair {
-    result.has(pair) == is_in_sight_only_without(patch, characters, pair)
-  }
-
-  claim is_ascending(result)
+  claim lists_pairs(result, patch, characters)
 
   (tiles, others) = locate(patch, characters)
   var pairs = List<Pair>()

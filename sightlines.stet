@@ -10,7 +10,7 @@ part terms, character, changes, proofs/sightlines, proofs/changes
 
 // A turn, in the order of its steps.
 part turns, draft, doorways, recompute, patch, pairs, witnesses
-part replay, proofs/singly
+part replay, proofs/singly, proofs/turns
 part proofs/draft, proofs/doorways, proofs/recompute, proofs/pairs, proofs/witnesses
 
 import ./grid { Grid }

@@ -71,34 +71,31 @@ export fn Dungeon.play(edit self, actions: [Action]) -> TurnReport fails Refusal
   claim before recompute_into(_, who, _, _) { not recompute_into(id: who) called }
   claim before recompute_into(_, who, _, _) { (old self).may_need_view(actions, who) }
 
+  // Try the actions on a draft. Only this step can fail.
   draft = @draft(actions)
   doors = draft.changed_doors(@grid)
   gone = draft.departures(self)
 
+  // Move the doors, and work out each view that may have changed.
   swing(edit @grid, doors)
   viewpoints = viewpoints_to_recompute(@characters, draft, doors)
-  proof recomputes_only_where_needed(old self, actions, draft, doors, viewpoints)
+  proof viewpoints_are_right(old self, actions, draft, doors, @grid, viewpoints)
   patch = build_patch(viewpoints, @grid)
-  proof patch_is_right(old self, draft, doors, @grid, viewpoints, patch)
+
+  // Find who will part, and then put those views in, keeping the old ones to compare with.
   parted = pairs_in_sight_only_without(patch, @characters)
   spec applied = patch
   undo = apply(edit @characters, patch, actions)
 
-  prove gone == (old self).roster().filter(id => not @characters.has(id))
-  order = @characters.keys() + gone
-  views = view_changes(@characters, undo, order, proof_only(old @characters))
-  proof changes_are_right(old self, self, views, order)
+  report = TurnReport {
+    views: view_changes(@characters, undo, @characters.keys() + gone, proof_only(old @characters)),
+    met: pairs_in_sight_only_without(undo, @characters),
+    parted,
+    doors: door_changes(@characters, undo, @grid, doors),
+  }
 
-  // Those who have met are those who would part if the turn were undone.
-  met = pairs_in_sight_only_without(undo, @characters)
-  proof pairs_are_right(old self, self, applied, parted)
-  proof pairs_are_right(self, old self, undo, met)
-  proof tally_is_kept(old self, self, met, parted)
-
-  moved = door_changes(@characters, undo, @grid, doors)
-  proof doors_are_right(old self, self, undo, doors, moved)
-
-  TurnReport { views, met, parted, doors: moved }
+  proof report_is_right(old self, self, draft, doors, applied, undo, report)
+  report
 }
 
 // Opens each of these doors that's closed, and closes each that's open.

@@ -13,18 +13,19 @@ spec fn sees_only_without(patch: Patch, characters: Map<Id, Character>, id: Id, 
     and not would_see(patch, characters, id, other)
 }
 
-spec fn is_in_sight_only_without(patch: Patch, characters: Map<Id, Character>, pair: Pair) -> Bool {
-  pair.first < pair.second
-    and (sees_only_without(patch, characters, pair.first, pair.second)
-      or sees_only_without(patch, characters, pair.second, pair.first))
+// `lists_meetings`, in terms of the stored views.
+spec fn lists_pairs(pairs: [Pair], patch: Patch, characters: Map<Id, Character>) -> Bool {
+  is_ascending(pairs) and every pair: Pair {
+    pairs.has(pair)
+      == (pair.first < pair.second
+        and (sees_only_without(patch, characters, pair.first, pair.second)
+          or sees_only_without(patch, characters, pair.second, pair.first)))
+  }
 }
 
 proof fn pairs_are_right(from: Dungeon, to: Dungeon, patch: Patch, pairs: [Pair]) {
-  require is_patch_between(patch, from.characters, to.characters), is_ascending(pairs)
-  require every pair: Pair {
-    pairs.has(pair) == is_in_sight_only_without(patch, from.characters, pair)
-  }
-
+  require is_patch_between(patch, from.characters, to.characters)
+  require lists_pairs(pairs, patch, from.characters)
   claim lists_meetings(pairs, to, from)
 
   from.views_tell_who_sees_whom()

@@ -46,46 +46,32 @@ spec fn has_entry_for(patch: Patch, viewpoints: Map<Id, Viewpoint?>, map: Grid, 
     }
 }
 
-// With the patch, everyone is as the draft says, and has a fresh view of the new map.
-proof fn patch_is_right(
+// Each view that's worked out again may have changed, and all of the others are still fresh.
+proof fn viewpoints_are_right(
   was: Dungeon,
+  actions: [Action],
   draft: Draft,
   doors: [Tile],
   map: Grid,
   viewpoints: Map<Id, Viewpoint?>,
-  patch: Patch,
 ) {
+  require draft.follows(was, actions), lists_viewpoints(viewpoints, was.characters, draft, doors)
+  require every door in doors { draft.is_open(was, door) != was.grid.is_open(door) }
   require map.width == was.grid.width, map.height == was.grid.height
   require every tile: Tile {
     map.is_open(tile) == (was.grid.is_open(tile) != doors.has(tile))
   }
 
-  require lists_viewpoints(viewpoints, was.characters, draft, doors),
-    is_built_from(patch, viewpoints, map)
-  claim every id: Id {
-    patched(patch, was.characters, id)?.viewpoint() == draft.viewpoint_of(was, id)
-  }
-
-  claim every id: Id {
-    if patched(patch, was.characters, id) is some(character) { is_sound(character, map) }
-  } by {
-    if not patch.has(id) and was.characters.get(id) is some(character) {
-      character.view.stays_fresh(was.grid, map, character.position, character.range)
-    }
-  }
-}
-
-proof fn recomputes_only_where_needed(
-  was: Dungeon,
-  actions: [Action],
-  draft: Draft,
-  doors: [Tile],
-  viewpoints: Map<Id, Viewpoint?>,
-) {
-  require draft.follows(was, actions), lists_viewpoints(viewpoints, was.characters, draft, doors)
-  require every door in doors { draft.is_open(was, door) != was.grid.is_open(door) }
   claim every id, entry in viewpoints { entry is none or was.may_need_view(actions, id) } by {
     stays_only_if_added_or_changed(was.position_of(id), actions, id)
+  }
+
+  claim every id, character in was.characters {
+    viewpoints.has(id) or is_sound(character, map)
+  } by {
+    if not viewpoints.has(id) {
+      character.view.stays_fresh(was.grid, map, character.position, character.range)
+    }
   }
 }
 
