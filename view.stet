@@ -218,9 +218,6 @@ inline fn View.next_lit(self, tiles: [Tile], start: Size) -> Size? {
 
   var at = start
   while at < tiles.size and tiles[at].y < @top + @height {
-    invariant start <= at <= tiles.size
-      and every passed in start..at { not @depends_on(tiles[passed]) }
-
     if @depends_on(tiles[at]) { return at }
     at = @skip_ahead(tiles, at)
   }

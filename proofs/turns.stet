@@ -43,7 +43,10 @@ proof fn report_is_right(
 
   changes_are_right(was, now, report.views, order)
   pairs_are_right(now, was, undo, report.met)
+
+  // Partings are meetings with the turn run backward.
   pairs_are_right(was, now, patch, report.parted)
+
   tally_is_kept(was, now, report.met, report.parted)
   doors_are_right(was, now, undo, doors, report.doors)
 }
