@@ -9,7 +9,8 @@ import ./sight
 
 type Coordinate = Int where 0 <= it <= max_side
 
-// A grazed tile is out of sight, but has light on it, so a door there would change the view.
+// These go from darkest to brightest. A grazed tile is out of sight, but has light on it, so a door
+// there would change the view.
 type Shade = dark | grazed | seen
 
 pub type View {
@@ -82,12 +83,9 @@ fn View.covers(self, tile: Tile) -> Bool {
   (u64.wrap(tile.x -% @left) < u64(@width)) & (u64.wrap(tile.y -% @top) < u64(@height))
 }
 
-// Where a tile of the rectangle is in `shades`, which goes row by row.
-fn View.index_of(self, tile: Tile) -> Int {
-  proved require @covers(tile)
-
-  (tile.y - @top) * @width + (tile.x - @left)
-}
+// Where a tile of the rectangle is in `shades`, which goes row by row. It's inline so that the
+// compiler sees at each use that the index is in range, and leaves out the test.
+inline fn View.index_of(self, tile: Tile) -> Int { (tile.y - @top) * @width + (tile.x - @left) }
 
 fn View.shade(self, tile: Tile) -> Shade {
   if @covers(tile) { @shades[@index_of(tile)] } else { :dark }
@@ -171,15 +169,16 @@ pub inline fn View.find_in(self, tiles: [Tile]) -> List<Size> {
   claim every at: Size { result.has(at) == (at < tiles.size and @has(tiles[at])) }
   claim result.all_distinct(at => at)
 
-  var at = @first_lit(tiles) else return []
+  var at = @find_first(tiles, :seen) else return []
   var found = List<Size>()
   loop {
     // No tile in sight has been jumped over.
     invariant at < tiles.size
+      and @has(tiles[at])
       and every passed: Size { found.has(passed) == (passed < at and @has(tiles[passed])) }
 
-    if @has(tiles[at]) { found.push(at) }
-    at = @next_lit(tiles, at + 1) else return found
+    found.push(at)
+    at = @find_next(tiles, :seen, at + 1) else return found
   }
 }
 
@@ -188,49 +187,51 @@ pub inline fn View.depends_on_any(self, tiles: [Tile]) -> Bool {
   proved require is_row_by_row_allowing_repeats(tiles)
   claim result == any tile in tiles { @depends_on(tile) }
 
-  @first_lit(tiles) is not none
+  @find_first(tiles, :grazed) is not none
 }
 
 // Up to this many tiles are quicker to try than to search. Trying them measured a tenth faster at
 // 8, and slower at 64. This is the low end, since its cost grows with the list.
 const few_tiles = 8
 
-// The index of the first tile that has light on it. A turn searches for each of its characters, and
-// most searches end at once, so this search and its callers are inline to save the calls.
-inline fn View.first_lit(self, tiles: [Tile]) -> Size? {
-  proved require is_row_by_row_allowing_repeats(tiles)
-  claim @is_next_lit(tiles, 0, result)
+// The index of the first tile whose shade is `least` or brighter. A turn searches for each of its
+// characters, and most searches end at once, so this and its callers are inline to save the calls.
+inline fn View.find_first(self, tiles: [Tile], least: Shade) -> Size? {
+  proved require least != :dark and is_row_by_row_allowing_repeats(tiles)
+  claim @is_next(tiles, least, 0, result)
 
   // In a small turn, nearly every view misses all of the list's rows. One test of that is easy for
   // the processor to predict, where a search isn't.
   (first, last) = (try tiles.first(), try tiles.last())
   if max(first.y, @top) > min(last.y, @top + @height - 1) { return none }
 
-  if tiles.size <= few_tiles { return tiles.find_where(tile => @depends_on(tile)) }
-  @next_lit(tiles, count_before(tiles, @left, @top))
+  if tiles.size <= few_tiles { return tiles.find_where(tile => @is_as_bright(tile, least)) }
+  @find_next(tiles, least, count_before(tiles, @left, @top))
 }
 
 // The same, from `start` on. It jumps over the tiles outside the view's rectangle, so a long list
 // costs little more than a short one.
-inline fn View.next_lit(self, tiles: [Tile], start: Size) -> Size? {
-  proved require is_row_by_row_allowing_repeats(tiles) and start <= tiles.size
-  claim @is_next_lit(tiles, start, result)
+inline fn View.find_next(self, tiles: [Tile], least: Shade, start: Size) -> Size? {
+  proved require least != :dark and is_row_by_row_allowing_repeats(tiles) and start <= tiles.size
+  claim @is_next(tiles, least, start, result)
 
   var at = start
   while at < tiles.size and tiles[at].y < @top + @height {
-    if @depends_on(tiles[at]) { return at }
+    if @is_as_bright(tiles[at], least) { return at }
     at = @skip_ahead(tiles, at)
   }
 
   none
 }
 
-// Whether `found` is the first index from `start` on whose tile is lit, or none if there is none.
-spec fn View.is_next_lit(self, tiles: [Tile], start: Int, found: Int?) -> Bool {
+fn View.is_as_bright(self, tile: Tile, least: Shade) -> Bool { Int(@shade(tile)) >= Int(least) }
+
+// Whether a search from `start` found the first tile that's bright enough, if there is one.
+spec fn View.is_next(self, tiles: [Tile], least: Shade, start: Int, found: Int?) -> Bool {
   end = found else tiles.size
   0 <= start <= end <= tiles.size
-    and (found is none or (end < tiles.size and @depends_on(tiles[end])))
-    and every passed in start..end { not @depends_on(tiles[passed]) }
+    and (found is none or (end < tiles.size and @is_as_bright(tiles[end], least)))
+    and every passed in start..end { not @is_as_bright(tiles[passed], least) }
 }
 
 // The next index that's worth trying. Any tiles that it jumps over are outside the rectangle.
