@@ -25,12 +25,10 @@
    game with a plain message, before it reads or changes the dungeon.
 
 ## Other rules
-- Any tile can be a door.
 - Opening a door that's open, or closing one that's closed, reports nothing.
 - A single call doesn't report a door that stays in view, though it has opened or closed.
 - Being a door's witness doesn't put its tile in her view.
 - A move can go to any open tile, however far, and several characters can share a tile.
 - She always sees her own tile. Beyond the map's edge everything blocks, and nothing is reported.
-- Each side of the map is 1 to 2^29 tiles, and the dungeon's range is 0 to 2^31 - 1.
 - A call with two faults is refused for the earlier argument: the id before the tile, and the map's
   size before the range.

@@ -18,6 +18,13 @@ $out/tests
 compile memory_tests -O1
 $out/memory_tests
 
+# README.md shows the example's source, and then what it prints in the first block of text.
+first_block() { awk -v start="\`\`\`$1" 'inside && /^```/ { exit } inside; $0 == start { inside = 1 }' README.md; }
+compile example -O1
+first_block cpp | diff - hosts/cpp/example.cpp
+$out/example >$out/example.txt
+first_block text | diff - $out/example.txt
+
 compile demo -O1
 $out/demo | diff hosts/cpp/demo.expected -
 
